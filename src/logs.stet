@@ -37,6 +37,8 @@ spec fn carries_on(earlier: [Slot], later: [Slot]) -> Bool {
   }
 }
 
+pub fn Logs.new() -> Logs { Logs {} }
+
 pub fn Logs.of(self, side: Side) -> [Slot] {
   if side == :pilot { @pilot } else { @copilot }
 }

@@ -1,0 +1,87 @@
+// Merges the two logs into the one order in which commands are executed.
+import ./entries { Command, EntryId, Placement, Side }
+import ./logs { Logs, Slot }
+
+// A command that was executed, and the entry that it ran from.
+pub data Execution { command: Command, entry: EntryId, broke_cycle: Bool = false }
+
+pub type Merge {
+  pub readonly order: List<Execution> = [],
+  executed: Set<Command> = Set(),
+  // How many entries of each log have been executed or passed over.
+  pilot_done: Size = 0,
+  copilot_done: Size = 0,
+}
+  claim every execution in @order { @executed.has(execution.command) }
+  // No command is executed twice.
+  claim every later in 0..@order.size {
+    every earlier in 0..later { @order[earlier].command != @order[later].command }
+  }
+
+pub fn Merge.new() -> Merge { Merge {} }
+
+pub fn Merge.has_executed(self, command: Command) -> Bool { @executed.has(command) }
+
+// The index of the first entry of a log that's still to be executed or passed over.
+pub fn Merge.next_in(self, side: Side) -> Size {
+  if side == :pilot { @pilot_done } else { @copilot_done }
+}
+
+// Executes every command whose turn is certain.
+pub fn Merge.advance(edit self, logs: Logs) {
+  while @step(logs) {}
+}
+
+// Passes over one entry or executes it. Returns false if it has to wait for a commit.
+fn Merge.step(edit self, logs: Logs) -> Bool {
+  pilot = @head(logs.pilot, @pilot_done)
+  copilot = @head(logs.copilot, @copilot_done)
+  if pilot is :spent {
+    @pilot_done += 1
+  } else if copilot is :spent {
+    @copilot_done += 1
+  } else if copilot is :committed(placement) and placement.after <= @pilot_done {
+    entry = EntryId { side: :copilot, index: @copilot_done }
+    @execute(Execution { command: placement.command, entry })
+  } else if pilot is :committed(placement) {
+    // If the copilot's entry has committed, it's waiting for this one. So if this one is waiting
+    // too, they're in a cycle, which the pilot wins.
+    is_waiting = placement.after > @copilot_done
+    if is_waiting and copilot is :open { return false }
+    entry = EntryId { side: :pilot, index: @pilot_done }
+    @execute(Execution { command: placement.command, entry, broke_cycle: is_waiting })
+  } else {
+    return false
+  }
+
+  true
+}
+
+fn Merge.execute(edit self, execution: Execution) {
+  proved require not @executed.has(execution.command)
+
+  @executed.add(execution.command)
+  @order.push(execution)
+}
+
+// The state of a log's next entry. A spent one has nothing left to execute.
+type Head = spent | committed(Placement) | open
+
+fn Merge.head(self, log: [Slot], index: Size) -> Head {
+  slot = log.get(index) else return :open
+  match slot.committed {
+    some(:no_op) => :spent
+    some(:run(placement)) => if @has_executed(placement.command) {
+      :spent
+    } else {
+      :committed(placement)
+    }
+    // An entry commits its proposed command or a no-op. If that command has run, it doesn't matter
+    // which, so nobody waits for a slow leader to finish its copy.
+    none => if slot.vote is some(vote) and @has_executed(vote.proposal.command) {
+      :spent
+    } else {
+      :open
+    }
+  }
+}
