@@ -1,0 +1,87 @@
+// The rules that each node follows. Every replica votes, keeps both logs and executes them, and the
+// first two also lead.
+import ./entries { Command, EntryId, ReplicaId, Side, Value }
+import ./leader { Leader }
+import ./logs { Logs }
+import ./merge { Merge }
+import ./messages { Config, Input, Message, Output, Reply, Request }
+
+pub type Replica {
+  id: ReplicaId,
+  pub readonly logs: Logs = Logs(),
+  pub readonly merge: Merge = Merge(),
+  leader: Leader?,
+}
+
+pub fn Replica.new(id: ReplicaId, config: Config) -> Replica {
+  side = Side.all.first_where(side => side.replica() == id)
+  Replica { id, leader: side.map(led => Leader(led, config)) }
+}
+
+// Takes one input, and returns what has to be done about it. A replica's messages to itself never
+// reach the network, so it has recorded its own reply before anyone else sees a request.
+pub fn Replica.handle(edit self, input: Input) -> List<Output> {
+  var outputs = List<Output>(), inputs = Deque<Input>()
+  inputs.push_back(input)
+  while inputs.pop_front() is some(next) {
+    var out = List<Output>()
+    @react(next, edit out)
+    for output in out {
+      if output is :send(to, message) and to == @id {
+        inputs.push_back(:message(@id, message))
+      } else {
+        outputs.push(output)
+      }
+    }
+  }
+
+  outputs
+}
+
+fn Replica.react(edit self, input: Input, edit out: List<Output>) {
+  match input {
+    :command(command) => @on_command(command, edit out)
+    :message(from, :request(entry, request)) => {
+      out.push(:send(from, @respond(entry, request)))
+      @execute(edit out)  // A proposal can show that an entry isn't worth waiting for.
+    }
+    :message(from, :reply(entry, reply)) => if edit @leader is some(leader) {
+      leader.on_reply(from, entry, reply, edit out)
+    }
+    :message(_, :commit(entry, value)) => @on_commit(entry, value, edit out)
+  }
+}
+
+fn Replica.on_command(edit self, command: Command, edit out: List<Output>) {
+  edit leader = @leader else return
+  leader.order(command, edit @logs, edit out)
+  if @merge.has_executed(command) { out.push(:answer(command)) }
+}
+
+fn Replica.respond(edit self, entry: EntryId, request: Request) -> Message {
+  if @logs.slot(entry).committed is some(value) { return :commit(entry, value) }
+
+  reply: Reply? = match request {
+    :propose(proposal) => @logs.vote(entry, proposal).map(vote => Reply.voted(vote.after))
+    :accept(ballot, value) => if @logs.accept(entry, ballot, value) {
+      :accepted(ballot)
+    } else {
+      none
+    }
+  }
+
+  :reply(entry, reply else :refused(@logs.slot(entry).promised))
+}
+
+fn Replica.on_commit(edit self, entry: EntryId, value: Value, edit out: List<Output>) {
+  @logs.commit(entry, value)
+  @execute(edit out)
+}
+
+// Both leaders answer each command, and its client takes the first answer.
+fn Replica.execute(edit self, edit out: List<Output>) {
+  already = @merge.order.size
+  @merge.advance(@logs)
+  if @leader is none { return }
+  for execution in @merge.order[already..] { out.push(:answer(execution.command)) }
+}

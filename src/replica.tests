@@ -1,0 +1,63 @@
+import ./cluster { Cluster, copilot, pilot }
+import ./samples { c, p, run }
+
+test "a proposal that a majority agrees with commits in one round trip" {
+  var cluster = Cluster(3)
+  cluster.submit(pilot, 1)
+  expect cluster.answered == []
+  cluster.round_trip(pilot, 2)
+  expect cluster.committed(pilot, p(1)) == run(1, after: 0)
+  expect cluster.answered == [1]
+}
+
+test "a repeated vote isn't counted twice" {
+  var cluster = Cluster(5)
+  cluster.submit(pilot, 1)
+  for _ in 0..3 { cluster.give(pilot, :message(2, :reply(p(1), :voted(0)))) }
+  expect cluster.committed(pilot, p(1)) is none
+}
+
+test "of two proposals that cross, the later takes a second round trip and a dependency" {
+  var cluster = Cluster(3)
+  cluster.submit(pilot, 1)
+  cluster.submit(copilot, 2)
+  cluster.round_trip(copilot, 2)
+  cluster.round_trip(pilot, 2)
+  expect cluster.committed(pilot, p(1)) is none
+  cluster.round_trip(pilot, 2)
+  expect cluster.committed(pilot, p(1)) == run(1, after: 1)
+  cluster.settle([0, 1, 2])
+  expect cluster.order(each(0..3)) == [2, 1]
+}
+
+test "leaders that hear each other first make a cycle, which the pilot wins" {
+  var cluster = Cluster(3)
+  cluster.submit(copilot, 2)
+  cluster.submit(pilot, 1)
+  cluster.settle([pilot, copilot])
+  cluster.settle([0, 1, 2])
+  expect cluster.committed(2, p(1)) == run(1, after: 1)
+  expect cluster.committed(2, c(1)) == run(2, after: 1)
+  expect cluster.order(each(0..3)) == [1, 2]
+}
+
+test "a command is in each log once and runs once, however often it's sent" {
+  var cluster = Cluster(3)
+  for leader in [pilot, copilot, pilot, copilot] {
+    cluster.submit(leader, 1)
+    cluster.settle([0, 1, 2])
+  }
+
+  logs = cluster.replicas[2].logs
+  expect (logs.pilot.size, logs.copilot.size) == (1, 1)
+  expect cluster.order(each(0..3)) == [1]
+}
+
+test "a command that's sent again after it ran is answered again" {
+  var cluster = Cluster(3)
+  cluster.submit(pilot, 1)
+  cluster.settle([0, 1, 2])
+  cluster.answered.clear()
+  cluster.submit(pilot, 1)
+  expect cluster.answered == [1]
+}
