@@ -1,18 +1,25 @@
 // A cluster whose messages a test delivers by hand.
 import ./entries { EntryId, ReplicaId, Value }
-import ./messages { Config, Input, Message }
+import ./messages { Config, Input, Message, Timer }
 import ./replica { Replica }
 import ./samples { command }
+import ./takeover { Reason }
 
 pub const pilot: ReplicaId = 0
 pub const copilot: ReplicaId = 1
 
 pub data Packet { from: ReplicaId, to: ReplicaId, message: Message }
 
-pub data Cluster { replicas: List<Replica>, in_flight: List<Packet> = [], answered: List<Int> = [] }
+pub data Cluster {
+  replicas: List<Replica>,
+  in_flight: List<Packet> = [],
+  timers: List<(ReplicaId, Timer)> = [],
+  answered: List<Int> = [],
+  takeovers: List<(EntryId, Reason)> = [],
+}
 
 pub fn Cluster.new(size: Size) -> Cluster {
-  config = Config { replicas: size }
+  config = Config { replicas: size, takeover_after: 10ms }
   Cluster { replicas: List.filled_by(size, id => Replica(id, config)) }
 }
 
@@ -21,6 +28,8 @@ pub fn Cluster.give(edit self, id: ReplicaId, input: Input) {
     match output {
       :send(to, message) => @in_flight.push(Packet { from: id, to, message })
       :answer(done) => @answered.push_unique(done.number)
+      :set_timer(_, timer) => @timers.push((id, timer))
+      :took_over(entry, choice) => @takeovers.push((entry, choice.reason))
     }
   }
 }
@@ -49,6 +58,13 @@ pub fn Cluster.settle(edit self, among: [ReplicaId]) {
     packet = @in_flight.remove(at)
     @give(packet.to, :message(packet.from, packet.message))
   }
+}
+
+// Fires the timers that a replica has set so far and that `is_due` picks.
+pub fn Cluster.fire(edit self, id: ReplicaId, is_due: fn(Timer) -> Bool) {
+  due = @timers.filter(((owner, timer)) => owner == id and is_due(timer))
+  @timers.retain(set => not due.has(set))
+  for (_, timer) in due { @give(id, :timer(timer)) }
 }
 
 pub fn Cluster.order(self, id: ReplicaId) -> List<Int> {

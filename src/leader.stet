@@ -4,21 +4,29 @@ import ./entries {
   Ballot, Command, EntryId, Placement, ReplicaId, Side, Value, first_ballot, majority_of,
 }
 import ./logs { Logs }
-import ./messages { Config, Message, Output, Reply, Request }
+import ./merge { Merge }
+import ./messages { Config, Message, Output, Reply, Timer }
+import ./takeover { Choice, Reason, Report, choose }
 
 // Each phase collects the replies to one request, until a majority has answered.
 type Phase =
   | voting(Placement, votes: Map<ReplicaId, Size>)
+  | preparing(reports: Map<ReplicaId, Report>)
   | accepting(Value, acceptors: Set<ReplicaId>)
 
 // A leader's attempt to commit one entry.
-data Round { ballot: Ballot, phase: Phase }
+data Round {
+  ballot: Ballot,
+  phase: Phase,
+  reason: Reason? = none,  // why a takeover chose its value
+}
 
 pub type Leader {
   pub readonly side: Side,
   config: Config,
   proposed: Set<Command> = Set(),
   rounds: Map<EntryId, Round> = Map(),
+  awaited: Size = 0,  // how many of the other log's entries have had a `blocked` timer
 }
 
 pub fn Leader.new(side: Side, config: Config) -> Leader { Leader { side, config } }
@@ -44,14 +52,27 @@ pub fn Leader.on_reply(
   from: ReplicaId,
   entry: EntryId,
   reply: Reply,
+  logs: Logs,
   edit out: List<Output>,
 ) {
   edit round = @rounds.get(entry) else return
+
+  // An owner that has promised a takeover must not commit on the fast path afterward.
+  if logs.slot(entry).promised > round.ballot { return }
+
   majority = majority_of(@config.replicas)
   match reply {
     :voted(after) => if edit round.phase is :voting(proposal, votes) {
       votes[from] = after
       if votes.size >= majority { @count_votes(entry, proposal, votes.values(), edit out) }
+    }
+    :promised(ballot, report) => if ballot == round.ballot
+        and edit round.phase is :preparing(reports) {
+      reports[from] = report
+      if reports.size >= majority and choose(entry, reports, logs.of(@side)) is some(choice) {
+        round.reason = choice.reason
+        @ask_to_accept(entry, choice.value, edit out)
+      }
     }
     :accepted(ballot) => if ballot == round.ballot
         and edit round.phase is :accepting(value, acceptors) {
@@ -60,6 +81,57 @@ pub fn Leader.on_reply(
     }
     :refused(_) => {}
   }
+}
+
+// Follows up an entry's commit, whoever made it, once the replica has executed all that it can.
+pub fn Leader.on_commit(
+  edit self,
+  entry: EntryId,
+  value: Value,
+  merge: Merge,
+  edit logs: Logs,
+  edit out: List<Output>,
+) {
+  @rounds.swap_remove(entry)
+  if entry.side != @side { return }
+
+  match value {
+    :run(placement) => {
+      from = max(@awaited, merge.next_in(@side.other()))
+      if from < placement.after {
+        out.push(:set_timer(@config.takeover_after, :blocked(from, placement.after)))
+        @awaited = placement.after
+      }
+    }
+    // The command's other entry may have become a no-op too, so it needs a new one.
+    :no_op => if logs.slot(entry).vote is some(vote)
+        and not merge.has_executed(vote.proposal.command) {
+      @propose(vote.proposal.command, edit logs, edit out)
+    }
+  }
+}
+
+pub fn Leader.on_timer(
+  edit self,
+  timer: Timer,
+  merge: Merge,
+  edit logs: Logs,
+  edit out: List<Output>,
+) {
+  match timer {
+    :blocked(from, to) => for index in from..to {
+      entry = EntryId { side: @side.other(), index }
+      if merge.must_wait_for(logs, entry) { @take_over(entry, edit logs, edit out) }
+    }
+  }
+}
+
+// Promising first records the ballot, so that it's never used again, even after a crash.
+fn Leader.take_over(edit self, entry: EntryId, edit logs: Logs, edit out: List<Output>) {
+  ballot = @side.ballot_above(logs.slot(entry).promised)
+  _ = logs.promise(entry, ballot)
+  @rounds[entry] = Round { ballot, phase: :preparing(Map()) }
+  @broadcast(:request(entry, :prepare(ballot)), edit out)
 }
 
 // If a majority agrees with the proposal, it commits at once. That's the fast path. Otherwise the
@@ -94,7 +166,10 @@ fn Leader.ask_to_accept(edit self, entry: EntryId, value: Value, edit out: List<
 }
 
 fn Leader.commit(edit self, entry: EntryId, value: Value, edit out: List<Output>) {
-  @rounds.swap_remove(entry)
+  if @rounds.swap_remove(entry)?.reason is some(reason) {
+    out.push(:took_over(entry, Choice { value, reason }))
+  }
+
   @broadcast(:commit(entry, value), edit out)
 }
 

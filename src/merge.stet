@@ -27,6 +27,11 @@ pub fn Merge.next_in(self, side: Side) -> Size {
   if side == :pilot { @pilot_done } else { @copilot_done }
 }
 
+// Whether an entry would hold up those that depend on it.
+pub fn Merge.must_wait_for(self, logs: Logs, entry: EntryId) -> Bool {
+  @head(logs.of(entry.side), entry.index) is :open
+}
+
 // Executes every command whose turn is certain.
 pub fn Merge.advance(edit self, logs: Logs) {
   while @step(logs) {}

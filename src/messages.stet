@@ -1,22 +1,37 @@
 // All that goes into a replica and comes out of it. A replica has no clock and no network of its
 // own.
 import ./entries { Ballot, Command, EntryId, Placement, ReplicaId, Value }
+import ./takeover { Choice, Report }
 
 // What a leader asks of every replica, about one entry.
 pub type Request =
   | propose(Placement)  // FastAccept, in the Copilot paper
+  | prepare(Ballot)     // begins a takeover
   | accept(Ballot, Value)
 
-pub type Reply = voted(after: Size) | accepted(Ballot) | refused(promised: Ballot)
+pub type Reply =
+  | voted(after: Size)
+  | promised(Ballot, Report)
+  | accepted(Ballot)
+  | refused(promised: Ballot)
 
 // A message may be lost, delayed, reordered or repeated.
 pub type Message = request(EntryId, Request) | reply(EntryId, Reply) | commit(EntryId, Value)
 
-pub type Input = command(Command) | message(from: ReplicaId, Message)
+// Timers only make things happen sooner or later. No rule about the order depends on them.
+pub type Timer =
+  | blocked(from: Size, to: Size)  // an entry has waited too long for these in the other log
+
+pub type Input = command(Command) | message(from: ReplicaId, Message) | timer(Timer)
 
 pub type Output =
   | send(to: ReplicaId, Message)
   | answer(Command)  // tells the command's client that it has been executed
+  | set_timer(Duration, Timer)
+  | took_over(EntryId, Choice)  // for the record only
 
 // What every replica of a cluster is told in advance.
-pub data Config { replicas: Size }
+pub data Config {
+  replicas: Size,
+  takeover_after: Duration,  // how long a committed entry waits for the other leader
+}

@@ -5,6 +5,7 @@ import ./leader { Leader }
 import ./logs { Logs }
 import ./merge { Merge }
 import ./messages { Config, Input, Message, Output, Reply, Request }
+import ./takeover { Report }
 
 pub type Replica {
   id: ReplicaId,
@@ -46,9 +47,12 @@ fn Replica.react(edit self, input: Input, edit out: List<Output>) {
       @execute(edit out)  // A proposal can show that an entry isn't worth waiting for.
     }
     :message(from, :reply(entry, reply)) => if edit @leader is some(leader) {
-      leader.on_reply(from, entry, reply, edit out)
+      leader.on_reply(from, entry, reply, @logs, edit out)
     }
     :message(_, :commit(entry, value)) => @on_commit(entry, value, edit out)
+    :timer(timer) => if edit @leader is some(leader) {
+      leader.on_timer(timer, @merge, edit @logs, edit out)
+    }
   }
 }
 
@@ -59,10 +63,16 @@ fn Replica.on_command(edit self, command: Command, edit out: List<Output>) {
 }
 
 fn Replica.respond(edit self, entry: EntryId, request: Request) -> Message {
-  if @logs.slot(entry).committed is some(value) { return :commit(entry, value) }
+  slot = @logs.slot(entry)
+  if slot.committed is some(value) { return :commit(entry, value) }
 
   reply: Reply? = match request {
     :propose(proposal) => @logs.vote(entry, proposal).map(vote => Reply.voted(vote.after))
+    :prepare(ballot) => if @logs.promise(entry, ballot) {
+      :promised(ballot, Report.of(slot))
+    } else {
+      none
+    }
     :accept(ballot, value) => if @logs.accept(entry, ballot, value) {
       :accepted(ballot)
     } else {
@@ -70,12 +80,16 @@ fn Replica.respond(edit self, entry: EntryId, request: Request) -> Message {
     }
   }
 
-  :reply(entry, reply else :refused(@logs.slot(entry).promised))
+  :reply(entry, reply else :refused(slot.promised))
 }
 
 fn Replica.on_commit(edit self, entry: EntryId, value: Value, edit out: List<Output>) {
+  is_news = @logs.slot(entry).committed is none
   @logs.commit(entry, value)
   @execute(edit out)
+  if is_news and edit @leader is some(leader) {
+    leader.on_commit(entry, value, @merge, edit @logs, edit out)
+  }
 }
 
 // Both leaders answer each command, and its client takes the first answer.

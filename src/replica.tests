@@ -61,3 +61,69 @@ test "a command that's sent again after it ran is answered again" {
   cluster.submit(pilot, 1)
   expect cluster.answered == [1]
 }
+
+fn Cluster.time_out(edit self, leader: ReplicaId) {
+  @fire(leader, timer => timer is :blocked(_, _))
+}
+
+test "either leader takes over an entry that blocks it" {
+  (slow, waiting, blocking) = each((pilot, copilot, p(1)), (copilot, pilot, c(1)))
+  var cluster = Cluster(3)
+  cluster.submit(slow, 1)
+  cluster.deliver(slow, waiting)
+  cluster.submit(waiting, 2)
+  cluster.settle([waiting, 2])
+  expect cluster.order(waiting) == []
+
+  cluster.time_out(waiting)
+  cluster.settle([waiting, 2])
+  expect cluster.takeovers == [(blocking, :fast_accepted)]
+  expect cluster.order(waiting) == [1, 2]
+
+  cluster.settle([0, 1, 2])
+  expect cluster.order(each(0..3)) == [1, 2]
+}
+
+test "nothing is taken over from a leader that finishes in time" {
+  var cluster = Cluster(3)
+  cluster.submit(pilot, 1)
+  cluster.deliver(pilot, copilot)
+  cluster.submit(copilot, 2)
+  cluster.settle([copilot, 2])
+  cluster.settle([0, 1, 2])
+  cluster.time_out(copilot)
+  expect cluster.in_flight == []
+}
+
+test "a takeover keeps an entry that only its owner knows to have committed" {
+  var cluster = Cluster(5)
+  cluster.submit(pilot, 1)
+  cluster.round_trip(pilot, 2)
+  cluster.round_trip(pilot, 3)
+  expect cluster.order(pilot) == [1]
+
+  // Of the copilot's majority, only replica 3 has seen the entry.
+  cluster.submit(copilot, 2)
+  cluster.settle([copilot, 3, 4])
+  cluster.time_out(copilot)
+  cluster.settle([copilot, 3, 4])
+  expect cluster.committed(copilot, p(1)) == run(1, after: 0)
+  expect cluster.order(copilot) == [1, 2]
+}
+
+test "an owner that has promised doesn't commit on late votes, and proposes its command again" {
+  var cluster = Cluster(5)
+  cluster.submit(pilot, 1)
+  for follower in 2..5 { cluster.deliver(pilot, follower) }
+  cluster.submit(copilot, 2)
+  cluster.settle([copilot, 2, 3])
+  cluster.time_out(copilot)
+  cluster.round_trip(copilot, pilot)
+  for follower in 2..5 { cluster.deliver(follower, pilot) }
+  expect cluster.committed(pilot, p(1)) is none
+
+  cluster.settle([0, 1, 2, 3, 4])
+  expect cluster.takeovers == [(p(1), :owner_promised)]
+  expect cluster.committed(pilot, p(2)) == run(1, after: 1)
+  expect cluster.order(each(0..5)) == [2, 1]
+}
