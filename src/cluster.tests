@@ -19,7 +19,7 @@ pub data Cluster {
 }
 
 pub fn Cluster.new(size: Size) -> Cluster {
-  config = Config { replicas: size, takeover_after: 10ms }
+  config = Config { replicas: size, takeover_after: 10ms, resend_after: 20ms }
   Cluster { replicas: List.filled_by(size, id => Replica(id, config)) }
 }
 

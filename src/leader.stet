@@ -5,7 +5,7 @@ import ./entries {
 }
 import ./logs { Logs }
 import ./merge { Merge }
-import ./messages { Config, Message, Output, Reply, Timer }
+import ./messages { Config, Message, Output, Reply, Request, Timer }
 import ./takeover { Choice, Reason, Report, choose }
 
 // Each phase collects the replies to one request, until a majority has answered.
@@ -13,12 +13,22 @@ type Phase =
   | voting(Placement, votes: Map<ReplicaId, Size>)
   | preparing(reports: Map<ReplicaId, Report>)
   | accepting(Value, acceptors: Set<ReplicaId>)
+  | yielding  // the round's ballot is the other leader's, who gets some time to finish
 
 // A leader's attempt to commit one entry.
 data Round {
   ballot: Ballot,
   phase: Phase,
   reason: Reason? = none,  // why a takeover chose its value
+}
+
+fn Round.request(self) -> Request? {
+  match @phase {
+    :voting(proposal, _) => :propose(proposal)
+    :preparing(_) => :prepare(@ballot)
+    :accepting(value, _) => :accept(@ballot, value)
+    :yielding => none
+  }
 }
 
 pub type Leader {
@@ -43,8 +53,7 @@ fn Leader.propose(edit self, command: Command, edit logs: Logs, edit out: List<O
   proposal = Placement { command, after: logs.of(@side.other()).size }
   _ = logs.vote(entry, proposal)
   @proposed.add(command)
-  @rounds[entry] = Round { ballot: first_ballot, phase: :voting(proposal, Map()) }
-  @broadcast(:request(entry, :propose(proposal)), edit out)
+  @pursue(entry, Round { ballot: first_ballot, phase: :voting(proposal, Map()) }, edit out)
 }
 
 pub fn Leader.on_reply(
@@ -52,7 +61,7 @@ pub fn Leader.on_reply(
   from: ReplicaId,
   entry: EntryId,
   reply: Reply,
-  logs: Logs,
+  edit logs: Logs,
   edit out: List<Output>,
 ) {
   edit round = @rounds.get(entry) else return
@@ -79,7 +88,7 @@ pub fn Leader.on_reply(
       acceptors.add(from)
       if acceptors.size >= majority { @commit(entry, value, edit out) }
     }
-    :refused(_) => {}
+    :refused(promised) => _ = logs.promise(entry, promised)
   }
 }
 
@@ -121,8 +130,27 @@ pub fn Leader.on_timer(
   match timer {
     :blocked(from, to) => for index in from..to {
       entry = EntryId { side: @side.other(), index }
-      if merge.must_wait_for(logs, entry) { @take_over(entry, edit logs, edit out) }
+      if merge.must_wait_for(logs, entry) and not @rounds.has(entry) {
+        @take_over(entry, edit logs, edit out)
+      }
     }
+    :retry(entry, ballot) => if @rounds.get(entry)?.ballot == ballot {
+      @retry(entry, edit logs, edit out)
+    }
+  }
+}
+
+fn Leader.retry(edit self, entry: EntryId, edit logs: Logs, edit out: List<Output>) {
+  round = @rounds[entry]
+  promised = logs.slot(entry).promised
+  if promised > round.ballot {
+    // The wait grows with the ballot, so two leaders can't keep interrupting each other.
+    @rounds[entry] = Round { ballot: promised, phase: :yielding }
+    out.push(:set_timer(@config.resend_after * promised, :retry(entry, promised)))
+  } else if round.phase is :yielding {
+    @take_over(entry, edit logs, edit out)
+  } else {
+    @pursue(entry, round, edit out)
   }
 }
 
@@ -130,8 +158,14 @@ pub fn Leader.on_timer(
 fn Leader.take_over(edit self, entry: EntryId, edit logs: Logs, edit out: List<Output>) {
   ballot = @side.ballot_above(logs.slot(entry).promised)
   _ = logs.promise(entry, ballot)
-  @rounds[entry] = Round { ballot, phase: :preparing(Map()) }
-  @broadcast(:request(entry, :prepare(ballot)), edit out)
+  @pursue(entry, Round { ballot, phase: :preparing(Map()) }, edit out)
+}
+
+// Sends a round's request, and sets the timer that will send it again.
+fn Leader.pursue(edit self, entry: EntryId, take round: Round, edit out: List<Output>) {
+  if round.request() is some(request) { @broadcast(:request(entry, request), edit out) }
+  out.push(:set_timer(@config.resend_after, :retry(entry, round.ballot)))
+  @rounds[entry] = round
 }
 
 // If a majority agrees with the proposal, it commits at once. That's the fast path. Otherwise the

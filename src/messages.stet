@@ -21,6 +21,7 @@ pub type Message = request(EntryId, Request) | reply(EntryId, Reply) | commit(En
 // Timers only make things happen sooner or later. No rule about the order depends on them.
 pub type Timer =
   | blocked(from: Size, to: Size)  // an entry has waited too long for these in the other log
+  | retry(EntryId, Ballot)         // a round may have lost its messages, or lost to a higher ballot
 
 pub type Input = command(Command) | message(from: ReplicaId, Message) | timer(Timer)
 
@@ -34,4 +35,5 @@ pub type Output =
 pub data Config {
   replicas: Size,
   takeover_after: Duration,  // how long a committed entry waits for the other leader
+  resend_after: Duration,    // longer than the two round trips that a healthy round takes
 }

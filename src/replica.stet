@@ -47,7 +47,7 @@ fn Replica.react(edit self, input: Input, edit out: List<Output>) {
       @execute(edit out)  // A proposal can show that an entry isn't worth waiting for.
     }
     :message(from, :reply(entry, reply)) => if edit @leader is some(leader) {
-      leader.on_reply(from, entry, reply, @logs, edit out)
+      leader.on_reply(from, entry, reply, edit @logs, edit out)
     }
     :message(_, :commit(entry, value)) => @on_commit(entry, value, edit out)
     :timer(timer) => if edit @leader is some(leader) {

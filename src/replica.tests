@@ -127,3 +127,34 @@ test "an owner that has promised doesn't commit on late votes, and proposes its 
   expect cluster.committed(pilot, p(2)) == run(1, after: 1)
   expect cluster.order(each(0..5)) == [2, 1]
 }
+
+fn Cluster.retry(edit self, leader: ReplicaId) { @fire(leader, timer => timer is :retry(_, _)) }
+
+test "a request that was lost is sent again" {
+  var cluster = Cluster(3)
+  cluster.submit(pilot, 1)
+  cluster.in_flight.clear()
+  cluster.retry(pilot)
+  cluster.settle([0, 1, 2])
+  expect cluster.order(each(0..3)) == [1]
+}
+
+test "an owner yields to a takeover, and takes its entry back if that isn't finished" {
+  var cluster = Cluster(3)
+  cluster.submit(pilot, 1)
+  cluster.deliver(pilot, copilot)
+  cluster.submit(copilot, 2)
+  cluster.settle([copilot, 2])
+  cluster.time_out(copilot)
+  cluster.deliver(copilot, 2)
+
+  // The copilot is heard from no more.
+  cluster.settle([pilot, 2])
+  cluster.in_flight.clear()
+  cluster.retry(pilot)
+  expect cluster.in_flight == []
+  cluster.retry(pilot)
+  cluster.settle([pilot, 2])
+  expect cluster.takeovers == [(p(1), :owner_promised)]
+  expect cluster.order(2) == [2, 1]
+}
