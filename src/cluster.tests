@@ -20,7 +20,10 @@ pub data Cluster {
 
 pub fn Cluster.new(size: Size) -> Cluster {
   config = Config { replicas: size, takeover_after: 10ms, resend_after: 20ms }
-  Cluster { replicas: List.filled_by(size, id => Replica(id, config)) }
+  var cluster = Cluster { replicas: List.filled_by(size, id => Replica(id, config)) }
+  for id in 0..size { cluster.give(id, :start) }
+  cluster.in_flight.clear()
+  cluster
 }
 
 pub fn Cluster.give(edit self, id: ReplicaId, input: Input) {
@@ -65,6 +68,11 @@ pub fn Cluster.fire(edit self, id: ReplicaId, is_due: fn(Timer) -> Bool) {
   due = @timers.filter(((owner, timer)) => owner == id and is_due(timer))
   @timers.retain(set => not due.has(set))
   for (_, timer) in due { @give(id, :timer(timer)) }
+}
+
+pub fn Cluster.restart(edit self, id: ReplicaId) {
+  @timers.retain(((owner, _)) => owner != id)
+  @give(id, :start)
 }
 
 pub fn Cluster.order(self, id: ReplicaId) -> List<Int> {

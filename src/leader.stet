@@ -37,9 +37,18 @@ pub type Leader {
   proposed: Set<Command> = Set(),
   rounds: Map<EntryId, Round> = Map(),
   awaited: Size = 0,  // how many of the other log's entries have had a `blocked` timer
+  watched: Size = 0,  // and how many have had an `abandoned` one
 }
 
-pub fn Leader.new(side: Side, config: Config) -> Leader { Leader { side, config } }
+// An entry that blocks nothing is given this many resend periods on top of the takeover timeout.
+const abandoned_after_resends = 4
+
+// A leader that restarts doesn't know what it asked for before, so it takes over its own entries.
+pub fn Leader.start(side: Side, config: Config, edit logs: Logs, edit out: List<Output>) -> Leader {
+  var leader = Leader { side, config }
+  leader.take_over_unfinished(side, 0, logs.of(side).size, edit logs, edit out)
+  leader
+}
 
 // Puts a client's command in this leader's log, unless it's there already.
 pub fn Leader.order(edit self, command: Command, edit logs: Logs, edit out: List<Output>) {
@@ -134,8 +143,36 @@ pub fn Leader.on_timer(
         @take_over(entry, edit logs, edit out)
       }
     }
+    :abandoned(from, to) => @take_over_unfinished(@side.other(), from, to, edit logs, edit out)
+    :heartbeat => @watch_other_log(logs, edit out)
     :retry(entry, ballot) => if @rounds.get(entry)?.ballot == ballot {
       @retry(entry, edit logs, edit out)
+    }
+  }
+}
+
+// An entry that doesn't block this leader may still block a replica that missed its proposal, and
+// its owner may have executed it and then crashed. So every entry is finished in the end.
+fn Leader.watch_other_log(edit self, logs: Logs, edit out: List<Output>) {
+  size = logs.of(@side.other()).size
+  if size == @watched { return }
+  wait = @config.takeover_after + @config.resend_after * abandoned_after_resends
+  out.push(:set_timer(wait, :abandoned(@watched, size)))
+  @watched = size
+}
+
+fn Leader.take_over_unfinished(
+  edit self,
+  side: Side,
+  from: Size,
+  to: Size,
+  edit logs: Logs,
+  edit out: List<Output>,
+) {
+  for index in from..to {
+    entry = EntryId { side, index }
+    if logs.slot(entry).committed is none and not @rounds.has(entry) {
+      @take_over(entry, edit logs, edit out)
     }
   }
 }

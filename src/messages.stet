@@ -1,6 +1,6 @@
 // All that goes into a replica and comes out of it. A replica has no clock and no network of its
 // own.
-import ./entries { Ballot, Command, EntryId, Placement, ReplicaId, Value }
+import ./entries { Ballot, Command, EntryId, Placement, ReplicaId, Side, Value }
 import ./takeover { Choice, Report }
 
 // What a leader asks of every replica, about one entry.
@@ -16,14 +16,24 @@ pub type Reply =
   | refused(promised: Ballot)
 
 // A message may be lost, delayed, reordered or repeated.
-pub type Message = request(EntryId, Request) | reply(EntryId, Reply) | commit(EntryId, Value)
+pub type Message =
+  | request(EntryId, Request)
+  | reply(EntryId, Reply)
+  | commit(EntryId, Value)
+  | progress(Side, next: Size, size: Size)  // how far the sender has got in a log, and its length
 
 // Timers only make things happen sooner or later. No rule about the order depends on them.
 pub type Timer =
-  | blocked(from: Size, to: Size)  // an entry has waited too long for these in the other log
-  | retry(EntryId, Ballot)         // a round may have lost its messages, or lost to a higher ballot
+  | blocked(from: Size, to: Size)    // an entry has waited too long for these in the other log
+  | abandoned(from: Size, to: Size)  // these entries of the other log should have committed by now
+  | heartbeat
+  | retry(EntryId, Ballot)  // a round may have lost its messages, or lost to a higher ballot
 
-pub type Input = command(Command) | message(from: ReplicaId, Message) | timer(Timer)
+pub type Input =
+  | start  // the first input, and again after each crash, which cancels all timers
+  | command(Command)
+  | message(from: ReplicaId, Message)
+  | timer(Timer)
 
 pub type Output =
   | send(to: ReplicaId, Message)
@@ -31,9 +41,12 @@ pub type Output =
   | set_timer(Duration, Timer)
   | took_over(EntryId, Choice)  // for the record only
 
+// With fewer than three, no majority would be left without one of the leaders.
+pub type ClusterSize = Size where it >= 3, "must be at least 3"
+
 // What every replica of a cluster is told in advance.
 pub data Config {
-  replicas: Size,
+  replicas: ClusterSize,
   takeover_after: Duration,  // how long a committed entry waits for the other leader
   resend_after: Duration,    // longer than the two round trips that a healthy round takes
 }

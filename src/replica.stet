@@ -7,17 +7,19 @@ import ./merge { Merge }
 import ./messages { Config, Input, Message, Output, Reply, Request }
 import ./takeover { Report }
 
+// A replica that's behind gets at most this many entries of a log for each heartbeat that it sends.
+const catch_up_batch = 256
+
 pub type Replica {
   id: ReplicaId,
+  config: Config,
   pub readonly logs: Logs = Logs(),
   pub readonly merge: Merge = Merge(),
-  leader: Leader?,
+  leader: Leader? = none,
+  heartbeats: Size = 0,
 }
 
-pub fn Replica.new(id: ReplicaId, config: Config) -> Replica {
-  side = Side.all.first_where(side => side.replica() == id)
-  Replica { id, leader: side.map(led => Leader(led, config)) }
-}
+pub fn Replica.new(id: ReplicaId, config: Config) -> Replica { Replica { id, config } }
 
 // Takes one input, and returns what has to be done about it. A replica's messages to itself never
 // reach the network, so it has recorded its own reply before anyone else sees a request.
@@ -41,6 +43,7 @@ pub fn Replica.handle(edit self, input: Input) -> List<Output> {
 
 fn Replica.react(edit self, input: Input, edit out: List<Output>) {
   match input {
+    :start => @start(edit out)
     :command(command) => @on_command(command, edit out)
     :message(from, :request(entry, request)) => {
       out.push(:send(from, @respond(entry, request)))
@@ -50,8 +53,48 @@ fn Replica.react(edit self, input: Input, edit out: List<Output>) {
       leader.on_reply(from, entry, reply, edit @logs, edit out)
     }
     :message(_, :commit(entry, value)) => @on_commit(entry, value, edit out)
-    :timer(timer) => if edit @leader is some(leader) {
-      leader.on_timer(timer, @merge, edit @logs, edit out)
+    :message(from, :progress(side, next, size)) => @help_catch_up(from, side, next, size, edit out)
+    :timer(timer) => {
+      if timer is :heartbeat { @send_heartbeat(edit out) }
+      if edit @leader is some(leader) { leader.on_timer(timer, @merge, edit @logs, edit out) }
+    }
+  }
+}
+
+// Only the logs and the merge are kept from before a crash.
+fn Replica.start(edit self, edit out: List<Output>) {
+  @heartbeats = 0
+  if Side.all.first_where(side => side.replica() == @id) is some(led) {
+    @leader = Leader.start(led, @config, edit @logs, edit out)
+  }
+
+  @send_heartbeat(edit out)
+}
+
+// Each heartbeat goes to the next replica in turn, since any of them may be the only one that's up
+// and knows of a commit.
+fn Replica.send_heartbeat(edit self, edit out: List<Output>) {
+  peer = (@id + 1 + @heartbeats % (@config.replicas - 1)) % @config.replicas
+  @heartbeats += 1
+  for side in Side.all {
+    out.push(:send(peer, :progress(side, @merge.next_in(side), @logs.of(side).size)))
+  }
+
+  out.push(:set_timer(@config.resend_after, :heartbeat))
+}
+
+fn Replica.help_catch_up(
+  edit self,
+  peer: ReplicaId,
+  side: Side,
+  next: Size,
+  size: Size,
+  edit out: List<Output>,
+) {
+  @logs.hear_of(side, size)
+  for offset, slot in @logs.of(side)[next..].first_items(catch_up_batch) {
+    if slot.committed is some(value) {
+      out.push(:send(peer, :commit(EntryId { side, index: next + offset }, value)))
     }
   }
 }

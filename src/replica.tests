@@ -158,3 +158,47 @@ test "an owner yields to a takeover, and takes its entry back if that isn't fini
   expect cluster.takeovers == [(p(1), :owner_promised)]
   expect cluster.order(2) == [2, 1]
 }
+
+fn Cluster.heartbeat(edit self, id: ReplicaId) { @fire(id, timer => timer is :heartbeat) }
+
+test "a replica that missed more than one batch of commits catches up" {
+  var cluster = Cluster(3)
+  numbers = List.filled_by(catch_up_batch + 1, number => number)
+  for number in numbers {
+    cluster.submit(pilot, number)
+    cluster.settle([pilot, copilot])
+    cluster.in_flight.clear()
+  }
+
+  for _ in 0..2 {
+    cluster.heartbeat(2)
+    cluster.settle([0, 1, 2])
+  }
+
+  expect cluster.order(2) == numbers
+}
+
+test "a leader that restarts finishes its own entries" {
+  var cluster = Cluster(3)
+  cluster.submit(pilot, 1)
+  cluster.in_flight.clear()
+  cluster.restart(pilot)
+  cluster.settle([pilot, 2])
+  expect cluster.committed(2, p(1)) == :no_op
+  expect cluster.order(2) == [1]
+}
+
+test "a command that only a crashed leader executed is found and finished" {
+  var cluster = Cluster(3)
+  cluster.submit(pilot, 1)
+  cluster.round_trip(pilot, 2)
+  expect cluster.answered == [1]
+
+  cluster.in_flight.clear()
+  cluster.heartbeat(2)
+  cluster.settle([copilot, 2])
+  cluster.heartbeat(copilot)
+  cluster.fire(copilot, timer => timer is :abandoned(_, _))
+  cluster.settle([copilot, 2])
+  expect cluster.order(each(0..3)) == [1]
+}
