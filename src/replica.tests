@@ -202,3 +202,18 @@ test "a command that only a crashed leader executed is found and finished" {
   cluster.settle([copilot, 2])
   expect cluster.order(each(0..3)) == [1]
 }
+
+test "replies to a leader's earlier ballot don't count toward its later one" {
+  var cluster = Cluster(3)
+  cluster.submit(pilot, 1)
+  for _ in 0..2 { cluster.restart(pilot) }  // It takes P1 back under ballot 1, and then 3.
+  cluster.in_flight.clear()
+
+  cluster.give(pilot, :message(2, :reply(p(1), :promised(1, Report {}))))
+  expect cluster.in_flight == []
+  cluster.give(pilot, :message(2, :reply(p(1), :promised(3, Report {}))))
+  cluster.give(pilot, :message(2, :reply(p(1), :accepted(1))))
+  expect cluster.committed(pilot, p(1)) is none
+  cluster.give(pilot, :message(2, :reply(p(1), :accepted(3))))
+  expect cluster.committed(pilot, p(1)) == :no_op
+}
