@@ -1,0 +1,36 @@
+// The simulation's clock, and what's due to happen. Times are counted from the start of the run.
+
+data Item<T> { at: Duration, serial: Size, event: T }
+
+pub type Agenda<T> {
+  pub readonly now: Duration = 0s,
+  items: Heap<Item<T>> = Heap(),
+  added: Size = 0,
+}
+
+pub fn Agenda.new<T>() -> Agenda<T> { Agenda {} }
+
+pub fn Agenda.add(edit self, wait: Duration, take event: T) {
+  require wait >= 0s
+
+  @items.push(Item { at: @now + wait, serial: @added, event }, (a, b) => is_sooner(a, b))
+  @added += 1
+}
+
+// Moves the clock to the next event. Events that are due together come in the order they were
+// added.
+pub fn Agenda.next(edit self) -> T? {
+  item = try @items.pop((a, b) => is_sooner(a, b))
+  @now = item.at
+  item.event
+}
+
+fn is_sooner<T>(a: Item<T>, b: Item<T>) -> Bool { (a.at, a.serial) < (b.at, b.serial) }
+
+test "events come by time, and then in the order they were added" {
+  var agenda = Agenda<Int>.new()
+  for number, wait in [2ms, 1ms, 2ms, 2ms] { agenda.add(wait, number) }
+  for number in [1, 0, 2, 3] { expect agenda.next() == number }
+  expect agenda.next() is none
+  expect agenda.now == 2ms
+}

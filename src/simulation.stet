@@ -1,0 +1,144 @@
+// Runs replicas and their clients on a simulated network. A run depends only on its plan.
+import random
+import ./agenda { Agenda }
+import ./audit { Record, Violation, audit }
+import ./entries { Command, EntryId, ReplicaId, Side }
+import ./merge { Execution }
+import ./messages { Input, Timer }
+import ./plan { Plan }
+import ./replica { Replica }
+import ./takeover { Choice }
+
+// A command as its client saw it.
+pub data Trip { sent: Duration, answer: Answer? = none }
+pub data Answer { delay: Duration, leader: ReplicaId }
+
+pub data Takeover { at: Duration, leader: ReplicaId, entry: EntryId, choice: Choice }
+
+pub data Outcome {
+  ended: Duration,
+  is_stalled: Bool,
+  order: List<Execution>,  // the order of the replica that got furthest
+  executed: List<Size>,    // how much of it each replica executed
+  trips: Map<Command, Trip>,
+  takeovers: List<Takeover>,
+  violation: Violation?,
+}
+
+type Event =
+  | submit(Command)  // its client sends it, unless it has been answered
+  | answer(Command, from: ReplicaId)
+  | arrive(ReplicaId, Input)
+  | ring(ReplicaId, Timer)
+
+type Simulation {
+  plan: Plan,
+  rng: random.Rng,
+  replicas: List<Replica>,
+  agenda: Agenda<Event> = Agenda.new(),
+  trips: Map<Command, Trip> = Map(),
+  answered: List<Command> = [],
+  takeovers: List<Takeover> = [],
+  busy_until: Duration = 0s,  // patience runs from here
+}
+
+pub fn run_night(plan: Plan) -> Outcome {
+  var night = Simulation(plan)
+  while not night.is_finished() {
+    event = night.agenda.next() else panic("heartbeats keep the agenda from running out")
+    if night.agenda.now > night.busy_until + plan.patience { break }
+    night.handle(event)
+  }
+
+  night.outcome()
+}
+
+fn Simulation.new(plan: Plan) -> Simulation {
+  replicas = List.filled_by(plan.replicas, id => Replica(id, plan.config()))
+  var night = Simulation { plan, rng: random.new(plan.seed), replicas }
+  for id in 0..plan.replicas { night.agenda.add(0s, :arrive(id, :start)) }
+  for client in 0..min(plan.clients, plan.commands) {
+    night.plan_command(night.random_span(plan.gap), Command { client, number: 0 })
+  }
+
+  night
+}
+
+fn Simulation.is_finished(self) -> Bool {
+  @answered.size == @plan.commands
+    and @replicas.all(replica => replica.merge.order.size >= @plan.commands)
+}
+
+fn Simulation.handle(edit self, event: Event) {
+  match event {
+    :submit(command) => @submit(command)
+    :answer(command, leader) => @on_answer(command, leader)
+    :arrive(id, input) => @run_replica(id, input)
+    :ring(id, timer) => @run_replica(id, :timer(timer))
+  }
+}
+
+fn Simulation.run_replica(edit self, id: ReplicaId, input: Input) {
+  executed = @replicas[id].merge.order.size
+  for output in @replicas[id].handle(input) {
+    match output {
+      :send(to, message) => @transmit(:arrive(to, :message(id, message)))
+      :answer(command) => @transmit(:answer(command, id))
+      :set_timer(wait, timer) => @agenda.add(wait, :ring(id, timer))
+      :took_over(entry, choice) =>
+        @takeovers.push(Takeover { at: @agenda.now, leader: id, entry, choice })
+    }
+  }
+
+  if @replicas[id].merge.order.size > executed { @stay_busy_for(0s) }
+}
+
+// Each message takes its own time, so one can overtake another.
+fn Simulation.transmit(edit self, take event: Event) {
+  if @rng.below(100) < @plan.loss { return }
+  @agenda.add(@plan.latency / 2 + @random_span(@plan.latency), event)
+}
+
+// A client sends its command to both leaders, again and again until one of them answers.
+fn Simulation.submit(edit self, command: Command) {
+  if @trips.get_or_insert(command, Trip { sent: @agenda.now }).answer is not none { return }
+  for side in Side.all { @transmit(:arrive(side.replica(), :command(command))) }
+  @agenda.add(@plan.config().resend_after, :submit(command))
+}
+
+// The commands are dealt out to the clients in turn, and each client has one under way at a time.
+fn Simulation.on_answer(edit self, command: Command, leader: ReplicaId) {
+  edit trip = @trips[command]
+  if trip.answer is not none { return }
+  trip.answer = Answer { delay: @agenda.now - trip.sent, leader }
+  @answered.push(command)
+  next = Command { ..command, number: command.number + 1 }
+  if next.number * @plan.clients + next.client < @plan.commands { @plan_command(@plan.gap, next) }
+}
+
+fn Simulation.plan_command(edit self, wait: Duration, command: Command) {
+  @agenda.add(wait, :submit(command))
+  @stay_busy_for(wait)
+}
+
+fn Simulation.stay_busy_for(edit self, span: Duration) {
+  @busy_until = max(@busy_until, @agenda.now + span)
+}
+
+fn Simulation.random_span(edit self, most: Duration) -> Duration {
+  @rng.between(0, most.micros()) * 1us
+}
+
+fn Simulation.outcome(self) -> Outcome {
+  records = @replicas.map(replica => Record { logs: replica.logs, order: replica.merge.order })
+  furthest = records.max_by(record => record.order.size) else panic("a cluster has replicas")
+  Outcome {
+    ended: @agenda.now,
+    is_stalled: not @is_finished(),
+    order: copy furthest.order,
+    executed: records.map(record => record.order.size),
+    trips: @trips,
+    takeovers: @takeovers,
+    violation: audit(records, @answered),
+  }
+}
