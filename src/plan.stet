@@ -1,4 +1,6 @@
 // What a simulated night is to be like.
+import random
+import ./machine { Fault, FaultKind }
 import ./messages { ClusterSize, Config }
 
 pub type Span = Duration where it >= 0s, "can't be negative"
@@ -13,6 +15,8 @@ pub data Plan {
   gap: Span = 5ms,              // an observer's wait between an answer and its next command
   latency: Span = 1ms,          // a message takes from half to one and a half times this
   loss: Percent = 0,            // the percentage of messages that are lost
+  slow_by: Span = 50ms,         // what a slow machine adds to each message
+  chaos: Size = 0,              // how many random faults to add, all of which end
   takeover_after: Span = 10ms,  // how long a blocked leader waits for the other
   patience: Span = 60s,         // give up after this long without progress
   seed: Int = 1,                // the same seed gives the same night
@@ -25,4 +29,19 @@ pub fn Plan.config(self) -> Config {
     takeover_after: @takeover_after,
     resend_after: max(20ms, @latency * 10),
   }
+}
+
+// These fall within the time that the commands would take without them, and last up to ten resends.
+pub fn Plan.random_faults(self, edit rng: random.Rng) -> List<Fault> {
+  night = (@gap + @latency * 5) * @commands.ceil_div(@clients)
+  List.filled_by(@chaos, _ => Fault {
+    kind: FaultKind.all[rng.below(FaultKind.all.size)],
+    replica: rng.below(@replicas),
+    from: random_span(edit rng, night),
+    length: random_span(edit rng, @config().resend_after * 10),
+  })
+}
+
+pub fn random_span(edit rng: random.Rng, most: Duration) -> Duration {
+  rng.between(0, most.micros()) * 1us
 }

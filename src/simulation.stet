@@ -3,10 +3,10 @@ import random
 import ./agenda { Agenda }
 import ./audit { Record, Violation, audit }
 import ./entries { Command, EntryId, ReplicaId, Side }
+import ./machine { Fault, Machine }
 import ./merge { Execution }
 import ./messages { Input, Timer }
-import ./plan { Plan }
-import ./replica { Replica }
+import ./plan { Plan, random_span }
 import ./takeover { Choice }
 
 // A command as its client saw it.
@@ -21,6 +21,7 @@ pub data Outcome {
   order: List<Execution>,  // the order of the replica that got furthest
   executed: List<Size>,    // how much of it each replica executed
   trips: Map<Command, Trip>,
+  faults: List<Fault>,  // those that began before the run ended
   takeovers: List<Takeover>,
   violation: Violation?,
 }
@@ -29,23 +30,28 @@ type Event =
   | submit(Command)  // its client sends it, unless it has been answered
   | answer(Command, from: ReplicaId)
   | arrive(ReplicaId, Input)
-  | ring(ReplicaId, Timer)
+  | ring(ReplicaId, crashes: Size, Timer)
+  | begin(Fault)
+  | end(Fault)
 
 type Simulation {
   plan: Plan,
   rng: random.Rng,
-  replicas: List<Replica>,
+  machines: List<Machine>,
   agenda: Agenda<Event> = Agenda.new(),
   trips: Map<Command, Trip> = Map(),
   answered: List<Command> = [],
+  faults: List<Fault> = [],
   takeovers: List<Takeover> = [],
   busy_until: Duration = 0s,  // patience runs from here
 }
 
-pub fn run_night(plan: Plan) -> Outcome {
-  var night = Simulation(plan)
+pub fn run_night(plan: Plan, faults: [Fault] = []) -> Outcome {
+  require faults.all(fault => fault.replica < plan.replicas)
+
+  var night = Simulation(plan, faults)
   while not night.is_finished() {
-    event = night.agenda.next() else panic("heartbeats keep the agenda from running out")
+    event = night.agenda.next() else break
     if night.agenda.now > night.busy_until + plan.patience { break }
     night.handle(event)
   }
@@ -53,20 +59,27 @@ pub fn run_night(plan: Plan) -> Outcome {
   night.outcome()
 }
 
-fn Simulation.new(plan: Plan) -> Simulation {
-  replicas = List.filled_by(plan.replicas, id => Replica(id, plan.config()))
-  var night = Simulation { plan, rng: random.new(plan.seed), replicas }
+fn Simulation.new(plan: Plan, faults: [Fault]) -> Simulation {
+  machines = List.filled_by(plan.replicas, id => Machine(id, plan.config()))
+  var night = Simulation { plan, rng: random.new(plan.seed), machines }
   for id in 0..plan.replicas { night.agenda.add(0s, :arrive(id, :start)) }
+  for fault in faults + plan.random_faults(edit night.rng) {
+    night.agenda.add(fault.from, :begin(fault))
+  }
+
   for client in 0..min(plan.clients, plan.commands) {
-    night.plan_command(night.random_span(plan.gap), Command { client, number: 0 })
+    night.plan_command(random_span(edit night.rng, plan.gap), Command { client, number: 0 })
   }
 
   night
 }
 
+// Every command has been answered, and executed on every machine that isn't lost for good.
 fn Simulation.is_finished(self) -> Bool {
   @answered.size == @plan.commands
-    and @replicas.all(replica => replica.merge.order.size >= @plan.commands)
+    and @machines.all(
+      machine => machine.is_lost() or machine.replica.merge.order.size >= @plan.commands
+    )
 }
 
 fn Simulation.handle(edit self, event: Event) {
@@ -74,35 +87,57 @@ fn Simulation.handle(edit self, event: Event) {
     :submit(command) => @submit(command)
     :answer(command, leader) => @on_answer(command, leader)
     :arrive(id, input) => @run_replica(id, input)
-    :ring(id, timer) => @run_replica(id, :timer(timer))
+    :ring(id, crashes, timer) => if crashes == @machines[id].crashes {
+      @run_replica(id, :timer(timer))
+    }
+    :begin(fault) => @begin(fault)
+    :end(fault) => for input in @machines[fault.replica].end(fault) {
+      @run_replica(fault.replica, input)
+    }
+  }
+}
+
+fn Simulation.begin(edit self, fault: Fault) {
+  @machines[fault.replica].begin(fault)
+  @faults.push(fault)
+  if fault.length is some(length) {
+    @agenda.add(length, :end(fault))
+    @stay_busy_for(length)
   }
 }
 
 fn Simulation.run_replica(edit self, id: ReplicaId, input: Input) {
-  executed = @replicas[id].merge.order.size
-  for output in @replicas[id].handle(input) {
+  executed = @machines[id].replica.merge.order.size
+  for output in @machines[id].receive(input) {
     match output {
-      :send(to, message) => @transmit(:arrive(to, :message(id, message)))
-      :answer(command) => @transmit(:answer(command, id))
-      :set_timer(wait, timer) => @agenda.add(wait, :ring(id, timer))
+      :send(to, message) => @transmit(:arrive(to, :message(id, message)), @lag(id) + @lag(to))
+      :answer(command) => @transmit(:answer(command, id), @lag(id))
+      :set_timer(wait, timer) => @agenda.add(wait, :ring(id, @machines[id].crashes, timer))
       :took_over(entry, choice) =>
         @takeovers.push(Takeover { at: @agenda.now, leader: id, entry, choice })
     }
   }
 
-  if @replicas[id].merge.order.size > executed { @stay_busy_for(0s) }
+  if @machines[id].replica.merge.order.size > executed { @stay_busy_for(0s) }
 }
 
 // Each message takes its own time, so one can overtake another.
-fn Simulation.transmit(edit self, take event: Event) {
+fn Simulation.transmit(edit self, take event: Event, lag: Duration) {
   if @rng.below(100) < @plan.loss { return }
-  @agenda.add(@plan.latency / 2 + @random_span(@plan.latency), event)
+  @agenda.add(@plan.latency / 2 + random_span(edit @rng, @plan.latency) + lag, event)
+}
+
+fn Simulation.lag(self, id: ReplicaId) -> Duration {
+  if @machines[id].suffers(:slow) { @plan.slow_by } else { 0s }
 }
 
 // A client sends its command to both leaders, again and again until one of them answers.
 fn Simulation.submit(edit self, command: Command) {
   if @trips.get_or_insert(command, Trip { sent: @agenda.now }).answer is not none { return }
-  for side in Side.all { @transmit(:arrive(side.replica(), :command(command))) }
+  for side in Side.all {
+    @transmit(:arrive(side.replica(), :command(command)), @lag(side.replica()))
+  }
+
   @agenda.add(@plan.config().resend_after, :submit(command))
 }
 
@@ -125,12 +160,12 @@ fn Simulation.stay_busy_for(edit self, span: Duration) {
   @busy_until = max(@busy_until, @agenda.now + span)
 }
 
-fn Simulation.random_span(edit self, most: Duration) -> Duration {
-  @rng.between(0, most.micros()) * 1us
-}
-
 fn Simulation.outcome(self) -> Outcome {
-  records = @replicas.map(replica => Record { logs: replica.logs, order: replica.merge.order })
+  records = @machines.map(machine => Record {
+    logs: machine.replica.logs,
+    order: machine.replica.merge.order,
+  })
+
   furthest = records.max_by(record => record.order.size) else panic("a cluster has replicas")
   Outcome {
     ended: @agenda.now,
@@ -138,6 +173,7 @@ fn Simulation.outcome(self) -> Outcome {
     order: copy furthest.order,
     executed: records.map(record => record.order.size),
     trips: @trips,
+    faults: @faults,
     takeovers: @takeovers,
     violation: audit(records, @answered),
   }

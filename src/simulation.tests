@@ -1,3 +1,6 @@
+import ./machine { FaultKind }
+import ./plan { Percent }
+
 fn Outcome.longest_delay(self) -> Duration {
   @trips.values().filter_map(trip => trip.answer?.delay).max() else 0s
 }
@@ -44,4 +47,56 @@ test "odd plans finish" {
 test "a night without a network stalls" {
   outcome = run_night(Plan { loss: 100, patience: 1s })
   expect outcome.is_stalled and outcome.order == [] and outcome.violation is none
+}
+
+type Replicas = Size where 3 <= it <= 6
+type Moments = u16 where it <= 50_000
+
+// The bound is the takeover timeout of 10ms, and ten messages that take at most 1.5ms each: one
+// from the client, two round trips to commit, two to take over, and one back.
+test "no one machine holds a command up for long, whatever befalls it" (
+  seed: Int,
+  replicas: Replicas,
+  kind: FaultKind,
+  victim: u8,
+  micros: Moments,
+  is_forever: Bool,
+) {
+  plan = Plan { seed, replicas, clients: 3, commands: 60, gap: 2ms }
+  length: Duration? = if is_forever { none } else { 100ms }
+  fault = Fault { kind, replica: Int(victim) % replicas, from: Int(micros) * 1us, length }
+  outcome = run_night(plan, [fault])
+  expect_complete(plan, outcome)
+  expect outcome.longest_delay() <= 25ms
+}
+
+test "without takeovers, a paused leader does stall the night" {
+  plan = Plan { clients: 4, commands: 60, gap: 0s }
+  pause = Fault { kind: :pause, replica: each(0..2), from: 20ms, length: 500ms }
+  expect run_night(Plan { ..plan, takeover_after: 1h }, [pause]).longest_delay() > 450ms
+  outcome = run_night(plan, [pause])
+  expect outcome.longest_delay() <= 25ms and outcome.takeovers != []
+  expect outcome.executed == [60, 60, 60]
+}
+
+test "every command runs once through any mix of faults that end" (
+  seed: Int,
+  replicas: Replicas,
+  loss: Percent,
+  is_hasty: Bool,
+) {
+  takeover_after = if is_hasty { 0s } else { 10ms }
+  plan = Plan { seed, replicas, clients: 4, commands: 40, chaos: 8, loss: loss / 2, takeover_after }
+  outcome = run_night(plan)
+  expect_complete(plan, outcome)
+  expect outcome.executed.all(count => count == 40)
+}
+
+test "the night stalls without a leader or without a majority, and goes on when they return" {
+  plan = Plan { patience: 1s }
+  down: List<ReplicaId> = each([0, 1], [1, 2])
+  lost = down.map(replica => Fault { kind: :crash, replica, from: 15ms })
+  outcome = run_night(plan, lost)
+  expect outcome.is_stalled and outcome.violation is none
+  expect_complete(plan, run_night(plan, lost.map(fault => Fault { ..fault, length: 3s })))
 }
