@@ -42,7 +42,7 @@ pub type Output =
   | took_over(EntryId, Choice)  // for the record only
 
 // With fewer than three, no majority would be left without one of the leaders.
-pub type ClusterSize = Size where it >= 3, "must be at least 3"
+pub type ClusterSize = Int where it >= 3
 
 // What every replica of a cluster is told in advance.
 pub data Config {

@@ -1,13 +1,14 @@
 // What a simulated night is to be like.
+import cli
 import random
 import ./machine { Fault, FaultKind }
 import ./messages { ClusterSize, Config }
 
 pub type Span = Duration where it >= 0s, "can't be negative"
-pub type Clients = Size where it >= 1, "must be at least 1"
-pub type Percent = Int where 0 <= it <= 100, "must be from 0 to 100"
+pub type Clients = Int where it >= 1
+pub type Percent = Int where 0 <= it <= 100
 
-// Simulates an observatory whose commands are ordered by two leaders, as in the Copilot protocol.
+// The comments on these fields are the command's help.
 pub data Plan {
   replicas: ClusterSize = 3,    // how many machines, counting both leaders
   clients: Clients = 2,         // how many observers share the commands
@@ -22,6 +23,8 @@ pub data Plan {
   seed: Int = 1,                // the same seed gives the same night
 }
 
+pub Plan is cli.Cli { loss as "--loss PERCENT" }
+
 // Two round trips take at most six times the latency.
 pub fn Plan.config(self) -> Config {
   Config {
@@ -29,6 +32,11 @@ pub fn Plan.config(self) -> Config {
     takeover_after: @takeover_after,
     resend_after: max(20ms, @latency * 10),
   }
+}
+
+// The commands are dealt out to the clients in turn.
+pub fn Plan.share_of(self, client: Size) -> Size {
+  @commands / @clients + if client < @commands % @clients { 1 } else { 0 }
 }
 
 // These fall within the time that the commands would take without them, and last up to ten resends.

@@ -51,8 +51,10 @@ pub fn run_night(plan: Plan, faults: [Fault] = []) -> Outcome {
 
   var night = Simulation(plan, faults)
   while not night.is_finished() {
-    event = night.agenda.next() else break
-    if night.agenda.now > night.busy_until + plan.patience { break }
+    event = night.agenda.next() else panic("an unfinished night always has a timer set")
+
+    // Times stop growing at the clock's limit, so reaching the deadline has to be enough.
+    if night.agenda.now >= night.deadline() { break }
     night.handle(event)
   }
 
@@ -73,6 +75,8 @@ fn Simulation.new(plan: Plan, faults: [Fault]) -> Simulation {
 
   night
 }
+
+fn Simulation.deadline(self) -> Duration { @busy_until + @plan.patience }
 
 // Every command has been answered, and executed on every machine that isn't lost for good.
 fn Simulation.is_finished(self) -> Bool {
@@ -141,14 +145,14 @@ fn Simulation.submit(edit self, command: Command) {
   @agenda.add(@plan.config().resend_after, :submit(command))
 }
 
-// The commands are dealt out to the clients in turn, and each client has one under way at a time.
+// Each client has one command under way at a time.
 fn Simulation.on_answer(edit self, command: Command, leader: ReplicaId) {
   edit trip = @trips[command]
   if trip.answer is not none { return }
   trip.answer = Answer { delay: @agenda.now - trip.sent, leader }
   @answered.push(command)
   next = Command { ..command, number: command.number + 1 }
-  if next.number * @plan.clients + next.client < @plan.commands { @plan_command(@plan.gap, next) }
+  if next.number < @plan.share_of(next.client) { @plan_command(@plan.gap, next) }
 }
 
 fn Simulation.plan_command(edit self, wait: Duration, command: Command) {
@@ -168,7 +172,7 @@ fn Simulation.outcome(self) -> Outcome {
 
   furthest = records.max_by(record => record.order.size) else panic("a cluster has replicas")
   Outcome {
-    ended: @agenda.now,
+    ended: min(@agenda.now, @deadline()),
     is_stalled: not @is_finished(),
     order: copy furthest.order,
     executed: records.map(record => record.order.size),

@@ -36,6 +36,7 @@ test "odd plans finish" {
   plan = each(
     Plan { commands: 0 },
     Plan { clients: 20, commands: 3 },
+    Plan { clients: Int.max_value(), commands: 3 },
     Plan { latency: 0s, gap: 0s, takeover_after: 0s },
     Plan { latency: 2s, takeover_after: 0s },
     Plan { gap: 3s, patience: 1s, commands: 4 },
@@ -47,6 +48,11 @@ test "odd plans finish" {
 test "a night without a network stalls" {
   outcome = run_night(Plan { loss: 100, patience: 1s })
   expect outcome.is_stalled and outcome.order == [] and outcome.violation is none
+}
+
+test "a night that outlasts the clock is given up" {
+  ages = 24h * 365 * 30_000
+  expect run_night(Plan { gap: ages, latency: ages, patience: ages }).is_stalled
 }
 
 type Replicas = Size where 3 <= it <= 6
