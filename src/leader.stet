@@ -20,7 +20,12 @@ data Round {
   ballot: Ballot,
   phase: Phase,
   reason: Reason? = none,  // why a takeover chose its value
+  backoff: Size = 1,       // how many resend periods to wait for replies
 }
+
+// Without backoff, a very slow leader buries itself in repeats of requests that are still on their
+// way.
+const max_backoff = 16
 
 fn Round.request(self) -> Request? {
   match @phase {
@@ -187,7 +192,7 @@ fn Leader.retry(edit self, entry: EntryId, edit logs: Logs, edit out: List<Outpu
   } else if round.phase is :yielding {
     @take_over(entry, edit logs, edit out)
   } else {
-    @pursue(entry, round, edit out)
+    @pursue(entry, Round { ..round, backoff: min(2 * round.backoff, max_backoff) }, edit out)
   }
 }
 
@@ -201,7 +206,7 @@ fn Leader.take_over(edit self, entry: EntryId, edit logs: Logs, edit out: List<O
 // Sends a round's request, and sets the timer that will send it again.
 fn Leader.pursue(edit self, entry: EntryId, take round: Round, edit out: List<Output>) {
   if round.request() is some(request) { @broadcast(:request(entry, request), edit out) }
-  out.push(:set_timer(@config.resend_after, :retry(entry, round.ballot)))
+  out.push(:set_timer(@config.resend_after * round.backoff, :retry(entry, round.ballot)))
   @rounds[entry] = round
 }
 

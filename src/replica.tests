@@ -1,5 +1,5 @@
 import ./cluster { Cluster, copilot, pilot }
-import ./samples { c, p, run }
+import ./samples { c, command, p, run }
 
 test "a proposal that a majority agrees with commits in one round trip" {
   var cluster = Cluster(3)
@@ -137,6 +137,15 @@ test "a request that was lost is sent again" {
   cluster.retry(pilot)
   cluster.settle([0, 1, 2])
   expect cluster.order(each(0..3)) == [1]
+}
+
+test "the wait between resends doubles, up to a limit" {
+  var replica = Replica(pilot, Config { replicas: 3, takeover_after: 10ms, resend_after: 20ms })
+  _ = replica.handle(:start)
+  _ = replica.handle(:command(command(1)))
+  for wait in [40ms, 80ms, 160ms, 320ms, 320ms] {
+    expect replica.handle(:timer(:retry(p(1), 0))).has(:set_timer(wait, :retry(p(1), 0)))
+  }
 }
 
 test "an owner yields to a takeover, and takes its entry back if that isn't finished" {
