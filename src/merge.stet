@@ -1,5 +1,7 @@
 // Merges the two logs into the one order in which commands are executed.
-import ./entries { Command, EntryId, Placement, Side }
+part one_order
+
+import ./entries { Command, EntryId, Placement, Side, Value }
 import ./logs { Logs, Slot }
 
 // A command that was executed, and the entry that it ran from.
@@ -13,12 +15,17 @@ pub type Merge {
   copilot_done: Size = 0,
 }
   claim every execution in @order { @executed.has(execution.command) }
+  claim every command in @executed { has_run(@order, command) }
   // No command is executed twice.
   claim every later in 0..@order.size {
     every earlier in 0..later { @order[earlier].command != @order[later].command }
   }
 
-pub fn Merge.new() -> Merge { Merge {} }
+pub fn Merge.new() -> Merge {
+  claim every finished: Finished { result.follows(finished) }
+
+  Merge {}
+}
 
 pub fn Merge.has_executed(self, command: Command) -> Bool { @executed.has(command) }
 
@@ -34,11 +41,52 @@ pub fn Merge.must_wait_for(self, logs: Logs, entry: EntryId) -> Bool {
 
 // Executes every command whose turn is certain.
 pub fn Merge.advance(edit self, logs: Logs) {
-  while @step(logs) {}
+  // It keeps to the one order that the finished logs allow.
+  claim every finished: Finished {
+    if is_compatible(finished) and leads_to(logs, finished) and (old self).follows(finished) {
+      @follows(finished)
+    }
+  }
+
+  // It stops only where it has to wait for a commit.
+  claim @is_blocked(logs)
+
+  while @step(logs) {
+    invariant every finished: Finished {
+      if is_compatible(finished) and leads_to(logs, finished) and (old self).follows(finished) {
+        @follows(finished)
+      }
+    }
+  }
+}
+
+spec fn Merge.is_blocked(self, logs: Logs) -> Bool {
+  match (@head(logs.pilot, @pilot_done), @head(logs.copilot, @copilot_done)) {
+    (:open, :open) => true
+    (:committed(placement), :open) => placement.after > @copilot_done
+    (:open, :committed(placement)) => placement.after > @pilot_done
+    else => false
+  }
 }
 
 // Passes over one entry or executes it. Returns false if it has to wait for a commit.
 fn Merge.step(edit self, logs: Logs) -> Bool {
+  claim every finished: Finished {
+    if is_compatible(finished) and leads_to(logs, finished) and (old self).follows(finished) {
+      @follows(finished)
+    }
+  }
+
+  claim result or @is_blocked(logs)
+
+  // If the next entries of the two logs depend on each other, the pilot's is executed.
+  claim if (old self).head(logs.pilot, old @pilot_done) is :committed(ours)
+      and (old self).head(logs.copilot, old @copilot_done) is :committed(theirs)
+      and ours.after > old @copilot_done
+      and theirs.after > old @pilot_done {
+    @order.size == old @order.size + 1 and @order[old @order.size].command == ours.command
+  }
+
   pilot = @head(logs.pilot, @pilot_done)
   copilot = @head(logs.copilot, @copilot_done)
   if pilot is :spent {
