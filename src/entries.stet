@@ -18,7 +18,7 @@ pub fn Side.replica(self) -> ReplicaId {
 }
 
 pub fn majority_of(replicas: Size) -> Size {
-  claim 2 * result > replicas
+  claim 2 * result > replicas and 2 * (result - 1) <= replicas
 
   replicas / 2 + 1
 }

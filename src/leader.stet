@@ -37,7 +37,7 @@ fn Round.request(self) -> Request? {
 }
 
 pub type Leader {
-  pub readonly side: Side,
+  side: Side,
   config: Config,
   proposed: Set<Command> = Set(),
   rounds: Map<EntryId, Round> = Map(),

@@ -34,6 +34,25 @@ pub data Choice { value: Value, reason: Reason }
 // The reports come from a majority that includes the leader itself, and `own_log` is the log that
 // it leads. Returns none if the choice has to wait for one of the leader's own entries to commit.
 pub fn choose(entry: EntryId, reports: Map<ReplicaId, Report>, own_log: [Slot]) -> Choice? {
+  // A proposal is only revived if each of the leader's own entries is sure to be compatible with
+  // it.
+  claim if result is some(choice)
+      and choice.value is :run(proposal)
+      and every _, report in reports { report.accepted is none } {
+    every index, own in own_log {
+      proposal.after > index or match own.committed {
+        some(:no_op) => true
+        some(:run(placement)) => placement.after > entry.index
+        none => own.vote is some(vote) and vote.proposal.after > entry.index
+      }
+    }
+  }
+
+  // It only ever waits for an entry that's unfinished.
+  claim if result is none {
+    any own in own_log { own.committed is none }
+  }
+
   if latest_accepted(reports) is some(latest) {
     return Choice { value: latest.value, reason: :accepted }
   }
