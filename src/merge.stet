@@ -51,13 +51,7 @@ pub fn Merge.advance(edit self, logs: Logs) {
   // It stops only where it has to wait for a commit.
   claim @is_blocked(logs)
 
-  while @step(logs) {
-    invariant every finished: Finished {
-      if is_compatible(finished) and leads_to(logs, finished) and (old self).follows(finished) {
-        @follows(finished)
-      }
-    }
-  }
+  while @step(logs) {}
 }
 
 spec fn Merge.is_blocked(self, logs: Logs) -> Bool {

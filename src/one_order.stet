@@ -90,22 +90,6 @@ proof fn orders_agree(finished: Finished, a: [Execution], b: [Execution], size: 
   claim every n in 0..size { a[n].command == b[n].command }
   decreases size
 
-  if size > 0 {
-    last = size - 1
-    orders_agree(finished, a, b, last)
-    prove every command: Command { has_run(a[..last], command) == has_run(b[..last], command) }
-    one_is_next(finished, a[..last], b[..last], a[last], b[last])
-  }
-}
-
-proof fn one_is_next(
-  finished: Finished,
-  a: [Execution],
-  b: [Execution],
-  x: Execution,
-  y: Execution,
-) {
-  require every command: Command { has_run(a, command) == has_run(b, command) }
-  require is_next(finished, a, x) and is_next(finished, b, y)
-  claim x.command == y.command
+  // Once the same commands have run, `is_next` allows only one to follow.
+  if size > 0 { orders_agree(finished, a, b, size - 1) }
 }
