@@ -1,0 +1,21 @@
+#!/bin/sh
+# Runs long nights through the built program. It exits with 0 only if every command was executed
+# and the replicas agree.
+set -e
+
+# A leader that's paused for a minute comes back to a large backlog, and holds nothing up.
+"$PROGRAM" --commands 100000 --clients 10 --pause pilot@1s+60s > paused
+grep -q 'executed   pilot 100000, copilot 100000, follower1 100000' paused
+test "$(grep -E '^ +[0-9]+  obs' paused | awk '{ print $2 }' | sort -u | wc -l)" -eq 100000
+awk '$1 == "delays" { seen = 1; longest = $NF + 0 } END { exit !(seen && longest <= 25) }' paused
+
+# A leader whose round trips take hundreds of resend periods doesn't flood the network.
+"$PROGRAM" --summary --commands 5000 --clients 10 --slow pilot@100ms --slow-by 5s > slow
+grep -q 'answered   5000 of 5000' slow
+
+"$PROGRAM" --summary --commands 50000 --clients 10 --replicas 5 --chaos 500 --loss 10 > chaos
+grep -q 'answered   50000 of 50000' chaos
+
+# Eight hours, with a command each minute from each observer.
+"$PROGRAM" --summary --commands 1000 --gap 1m --pause copilot@1s+8h > night
+grep -q 'executed   pilot 1000, copilot 1000, follower1 1000' night
