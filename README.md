@@ -72,10 +72,12 @@ takeover.stet to lead. simulation.stet and machine.stet are the network and its 
   commits one value, which is its proposed command or a no-op, and that of any two commands in
   different logs, one depends on the other. A merge stops only where it has to wait for a commit.
 - If the next entries of the two logs depend on each other, the pilot's is executed first.
-- A replica never changes a vote or a commit, and never accepts a ballot below its promise.
+- A replica never takes back what it executed, voted, promised or committed, even in a restart. Its
+  logs refuse any ballot below its promise.
 - If two entries each take the latest dependency that a majority voted for, one depends on the other.
 - The value that a takeover chooses is the one that a majority accepted, or that committed on the
   fast path, provided that no earlier takeover changed it and nothing incompatible has committed.
+  In the second case it may first wait, but only while one of its leader's own entries is unfinished.
 
 ## What's only tested or checked
 

@@ -29,7 +29,7 @@ pub type Logs { pub readonly pilot: List<Slot> = [], pub readonly copilot: List<
     carries_on(old @pilot, @pilot) and carries_on(old @copilot, @copilot)
   }
 
-spec fn carries_on(earlier: [Slot], later: [Slot]) -> Bool {
+pub spec fn carries_on(earlier: [Slot], later: [Slot]) -> Bool {
   earlier.size <= later.size and every i, was in earlier {
     later[i].promised >= was.promised
       and (was.vote is none or later[i].vote == was.vote)

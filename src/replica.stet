@@ -2,7 +2,7 @@
 // first two also lead.
 import ./entries { Command, EntryId, ReplicaId, Side, Value }
 import ./leader { Leader }
-import ./logs { Logs }
+import ./logs { Logs, carries_on }
 import ./merge { Merge }
 import ./messages { Config, Input, Message, Output, Reply, Request }
 import ./takeover { Report }
@@ -18,6 +18,11 @@ pub type Replica {
   leader: Leader? = none,
   heartbeats: Size = 0,
 }
+  // No input, not even a restart, makes it forget what it executed, voted, promised or committed.
+  claim every method { (old @merge.order).is_prefix_of(@merge.order) }
+  claim every method {
+    carries_on(old @logs.pilot, @logs.pilot) and carries_on(old @logs.copilot, @logs.copilot)
+  }
 
 pub fn Replica.new(id: ReplicaId, config: Config) -> Replica { Replica { id, config } }
 
