@@ -49,3 +49,62 @@ test "a plan that makes no sense ends with 2" with scenarios {
       == CommandResult { exit_code: 2, stderr: "two-leaders: {message} (see --help)\n" }
   })
 }
+
+// Repeats a crash, as in `--crash pilot@4ms+7ms --crash pilot@13ms+7ms`.
+fn crashes(who: Str, count: Size, first: Duration, period: Duration, length: Duration) -> Text {
+  List.filled_by(count, n => "--crash {who}@{(first + period * n).ms()}ms+{length}").join(" ")
+}
+
+fn longest_delay_ms(summary: Str) -> F64? {
+  (_, rest) = summary.cut_text("longest ")
+  (number, _) = (try rest).cut_text("ms")
+  number.to_float()
+}
+
+test "a leader that restarts and falters again holds no command up for long" with scenarios {
+  arguments: Text = each(
+    crashes("copilot", 60, first: 5ms, period: 17ms, length: 15ms),
+    "--crash copilot@4ms+13ms --crash copilot@18ms --patience 40ms",
+    "--clients 10 --commands 100 --crash copilot@11ms+5ms --slow copilot@16ms --slow-by 10ms",
+    "--clients 10 --commands 100 " + crashes("pilot", 10, first: 4ms, period: 9ms, length: 7ms),
+    "--seed 184 --commands 6 --crash copilot@4ms+13ms --pause copilot@18ms --patience 40ms",
+  )
+  with_tool(() => {
+    result = run_command("--summary {arguments}")
+    expect result.exit_code == 0
+    expect longest_delay_ms(result.stdout) is some(longest) and longest <= 25.0
+  })
+}
+
+test "a leader that restarts while the other is down for good finishes the night" with scenarios {
+  with_tool(() => {
+    expect run_command("--summary --crash pilot@5ms --crash copilot@5ms+10s").exit_code == 0
+  })
+}
+
+test "a night without faults has this exact report" with scenarios {
+  with_tool(() => {
+    result = run_command("--commands 6")
+    expect result.exit_code == 0
+    expect result.stdout == """
+      Execution order
+           command  entry    sent  delay  answered by
+        1  obs2#1   C1      2.6ms  3.6ms  copilot
+        2  obs1#1   P2      3.5ms  6.4ms  pilot
+        3  obs2#2   P3     11.2ms  3.3ms  pilot
+        4  obs1#2   C4     14.9ms  3.0ms  copilot
+        5  obs2#3   P5     19.5ms  6.5ms  copilot      first in a cycle
+        6  obs1#3   P6     22.9ms  4.3ms  pilot
+
+      Summary
+        answered   6 of 6
+        executed   pilot 6, copilot 6, follower1 6
+        cycles     1
+        takeovers  0 (0 kept, 0 no-op)
+        delays     median 3.6ms, 99th percentile 6.5ms, longest 6.5ms
+
+      Finished at 27.1ms. The replicas agree on one order, and no command ran twice.
+
+      """
+  })
+}
