@@ -76,6 +76,68 @@ test "no one machine holds a command up for long, whatever befalls it" (
   expect outcome.longest_delay() <= 25ms
 }
 
+// Up to 40 faults on one machine, which may overlap. Each night has its own pace, from faults that
+// are shorter than a message to ones that outlast every timer. The last may never end.
+fn troubles(replica: ReplicaId, edit rng: random.Rng) -> List<Fault> {
+  paces = [1ms, 4ms, 12ms, 30ms, 150ms]
+  longest = paces[rng.below(paces.size)]
+  longest_lull = paces[rng.below(paces.size)]
+  var faults = List<Fault>(), from = random_span(edit rng, 20ms)
+  for _ in 0..rng.between(1, 40) {
+    kind = [FaultKind.crash, :crash, :pause, :slow][rng.below(4)]
+    length = random_span(edit rng, longest)
+    faults.push(Fault { kind, replica, from, length })
+    from += random_span(edit rng, longest_lull) + if rng.chance(0.7) { length } else { 0s }
+  }
+
+  if rng.chance(0.3) { faults[faults.size - 1].length = none }
+  faults
+}
+
+fn varied_plan(replicas: Replicas, edit rng: random.Rng) -> Plan {
+  clients = rng.between(1, 5)
+  Plan {
+    seed: rng.below(1_000_000),
+    replicas,
+    clients,
+    commands: 12 * clients,
+    gap: random_span(edit rng, 8ms),
+    slow_by: random_span(edit rng, [3ms, 15ms, 100ms][rng.below(3)]),
+  }
+}
+
+test "no one machine holds a command up for longer by failing many times, in many ways" (
+  seed: u64,
+  replicas: Replicas,
+) {
+  set_time_limit(120s)
+  var rng = random.new(seed)
+  for victim in [0, 1, 0, 1, 0, 1, 2] {
+    plan = varied_plan(replicas, edit rng)
+    outcome = run_night(plan, troubles(victim, edit rng))
+    expect_complete(plan, outcome)
+    expect outcome.longest_delay() <= 25ms
+  }
+}
+
+test "a leader whose faults all end finishes the night, whenever the other is lost for good" (
+  seed: u64,
+  replicas: Replicas,
+) {
+  var rng = random.new(seed)
+  for side in Side.all {
+    plan = varied_plan(replicas, edit rng)
+    faults = troubles(side.replica(), edit rng).filter(fault => fault.length is not none)
+    lost = Fault {
+      kind: :crash,
+      replica: side.other().replica(),
+      from: random_span(edit rng, 60ms),
+    }
+
+    expect_complete(plan, run_night(plan, faults + [lost]))
+  }
+}
+
 test "without takeovers, a paused leader does stall the night" {
   plan = Plan { clients: 4, commands: 60, gap: 0s }
   pause = Fault { kind: :pause, replica: each(0..2), from: 20ms, length: 500ms }
