@@ -1,9 +1,12 @@
 // What the pilot and the copilot do beyond following: they bring entries to a commit.
 // All of this state is lost in a crash.
+//
+// A leader only outbids another round once that has had longer than a healthy round takes.
+// Otherwise a faulty leader could keep interrupting the healthy one.
 import ./entries {
   Ballot, Command, EntryId, Placement, ReplicaId, Side, Value, first_ballot, majority_of,
 }
-import ./logs { Logs }
+import ./logs { Logs, Slot }
 import ./merge { Merge }
 import ./messages { Config, Message, Output, Reply, Request, Timer }
 import ./takeover { Choice, Reason, Report, choose }
@@ -13,7 +16,7 @@ type Phase =
   | voting(Placement, votes: Map<ReplicaId, Size>)
   | preparing(reports: Map<ReplicaId, Report>)
   | accepting(Value, acceptors: Set<ReplicaId>)
-  | yielding  // the round's ballot is the other leader's, who gets some time to finish
+  | yielding  // a takeover has begun under the round's ballot, and gets some time to finish
 
 // A leader's attempt to commit one entry.
 data Round {
@@ -36,6 +39,21 @@ fn Round.request(self) -> Request? {
   }
 }
 
+// Rebuilds a leader's round for one of its own entries after a crash. It records each request
+// before anyone else sees it, so the slot has all that it ever asked for under the first ballot.
+fn Round.resumed(slot: Slot) -> Round {
+  phase: Phase = if slot.promised > first_ballot {
+    :yielding
+  } else if slot.accepted is some(accepted) {
+    :accepting(accepted.value, Set())
+  } else {
+    vote = slot.vote else panic("a leader votes for each entry that it proposes")
+    :voting(vote.proposal, Map())
+  }
+
+  Round { ballot: slot.promised, phase }
+}
+
 pub type Leader {
   side: Side,
   config: Config,
@@ -48,10 +66,15 @@ pub type Leader {
 // An entry that blocks nothing is given this many resend periods on top of the takeover timeout.
 const abandoned_after_resends = 4
 
-// A leader that restarts doesn't know what it asked for before, so it takes over its own entries.
-pub fn Leader.start(side: Side, config: Config, edit logs: Logs, edit out: List<Output>) -> Leader {
+// A leader that restarts carries on with its unfinished entries, and takes no new ballot for them.
+pub fn Leader.start(side: Side, config: Config, logs: Logs, edit out: List<Output>) -> Leader {
   var leader = Leader { side, config }
-  leader.take_over_unfinished(side, 0, logs.of(side).size, edit logs, edit out)
+  for index, slot in logs.of(side) {
+    if slot.committed is none {
+      leader.pursue(EntryId { side, index }, Round.resumed(slot), edit out)
+    }
+  }
+
   leader
 }
 
@@ -148,7 +171,7 @@ pub fn Leader.on_timer(
         @take_over(entry, edit logs, edit out)
       }
     }
-    :abandoned(from, to) => @take_over_unfinished(@side.other(), from, to, edit logs, edit out)
+    :abandoned(from, to) => @take_over_unfinished(from, to, edit logs, edit out)
     :heartbeat => @watch_other_log(logs, edit out)
     :retry(entry, ballot) => if @rounds.get(entry)?.ballot == ballot {
       @retry(entry, edit logs, edit out)
@@ -168,14 +191,13 @@ fn Leader.watch_other_log(edit self, logs: Logs, edit out: List<Output>) {
 
 fn Leader.take_over_unfinished(
   edit self,
-  side: Side,
   from: Size,
   to: Size,
   edit logs: Logs,
   edit out: List<Output>,
 ) {
   for index in from..to {
-    entry = EntryId { side, index }
+    entry = EntryId { side: @side.other(), index }
     if logs.slot(entry).committed is none and not @rounds.has(entry) {
       @take_over(entry, edit logs, edit out)
     }

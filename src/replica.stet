@@ -70,7 +70,7 @@ fn Replica.react(edit self, input: Input, edit out: List<Output>) {
 fn Replica.start(edit self, edit out: List<Output>) {
   @heartbeats = 0
   if Side.all.first_where(side => side.replica() == @id) is some(led) {
-    @leader = Leader.start(led, @config, edit @logs, edit out)
+    @leader = Leader.start(led, @config, @logs, edit out)
   }
 
   @send_heartbeat(edit out)

@@ -193,8 +193,55 @@ test "a leader that restarts finishes its own entries" {
   cluster.in_flight.clear()
   cluster.restart(pilot)
   cluster.settle([pilot, 2])
-  expect cluster.committed(2, p(1)) == :no_op
+  expect cluster.committed(2, p(1)) == run(1, after: 0)
+  expect cluster.takeovers == []
   expect cluster.order(2) == [1]
+}
+
+test "a leader that restarts in its second round trip keeps the value that it asked for" {
+  var cluster = Cluster(5)
+  cluster.submit(copilot, 2)
+  cluster.deliver(copilot, 2)
+  cluster.submit(pilot, 1)
+  for follower in [2, 3] { cluster.round_trip(pilot, follower) }
+
+  // A new vote among these three would agree with the proposal, which has no dependency.
+  cluster.in_flight.clear()
+  cluster.restart(pilot)
+  cluster.settle([pilot, 3, 4])
+  expect cluster.committed(pilot, p(1)) == run(1, after: 1)
+}
+
+// The copilot is taking over P1, and only the pilot has promised so far.
+fn takeover_under_way() -> Cluster {
+  var cluster = Cluster(3)
+  cluster.submit(pilot, 1)
+  cluster.deliver(pilot, copilot)
+  cluster.in_flight.clear()
+  cluster.submit(copilot, 2)
+  cluster.settle([copilot, 2])
+  cluster.time_out(copilot)
+  cluster.deliver(copilot, pilot)
+  cluster.in_flight.retain(packet => packet.from == copilot)
+  cluster
+}
+
+test "a leader that restarts doesn't interrupt a takeover of its entry" {
+  var cluster = takeover_under_way()
+  cluster.restart(pilot)
+  cluster.deliver(pilot, 2)
+  cluster.settle([copilot, 2])
+  expect cluster.takeovers == [(p(1), :fast_accepted)]
+  expect cluster.order(copilot) == [1, 2]
+}
+
+test "a leader that restarts takes its entry back if that takeover isn't finished" {
+  var cluster = takeover_under_way()
+  cluster.restart(pilot)
+  cluster.retry(pilot)
+  cluster.settle([pilot, 2])
+  expect cluster.takeovers == [(p(1), :owner_promised)]
+  expect cluster.committed(2, p(2)) == run(1, after: 1)
 }
 
 test "a command that only a crashed leader executed is found and finished" {
@@ -215,14 +262,21 @@ test "a command that only a crashed leader executed is found and finished" {
 test "replies to a leader's earlier ballot don't count toward its later one" {
   var cluster = Cluster(3)
   cluster.submit(pilot, 1)
-  for _ in 0..2 { cluster.restart(pilot) }  // It takes P1 back under ballot 1, and then 3.
+  cluster.give(pilot, :message(copilot, :request(p(1), :prepare(2))))
+
+  // It takes P1 back under ballot 3, and then 5.
+  for _ in 0..2 {
+    cluster.restart(pilot)
+    cluster.retry(pilot)
+  }
+
   cluster.in_flight.clear()
 
-  cluster.give(pilot, :message(2, :reply(p(1), :promised(1, Report {}))))
-  expect cluster.in_flight == []
   cluster.give(pilot, :message(2, :reply(p(1), :promised(3, Report {}))))
-  cluster.give(pilot, :message(2, :reply(p(1), :accepted(1))))
-  expect cluster.committed(pilot, p(1)) is none
+  expect cluster.in_flight == []
+  cluster.give(pilot, :message(2, :reply(p(1), :promised(5, Report {}))))
   cluster.give(pilot, :message(2, :reply(p(1), :accepted(3))))
+  expect cluster.committed(pilot, p(1)) is none
+  cluster.give(pilot, :message(2, :reply(p(1), :accepted(5))))
   expect cluster.committed(pilot, p(1)) == :no_op
 }
