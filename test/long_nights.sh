@@ -19,3 +19,9 @@ grep -q 'answered   50000 of 50000' chaos
 # Eight hours, with a command each minute from each observer.
 "$PROGRAM" --summary --commands 1000 --gap 1m --pause copilot@1s+8h > night
 grep -q 'executed   pilot 1000, copilot 1000, follower1 1000' night
+
+# A leader that reboots 2,000 times, and is slow for half of them, holds nothing up either.
+reboots=$(seq 5 17 34000 | sed 's/.*/--crash copilot@&ms+15ms/')
+"$PROGRAM" --summary --commands 40000 --clients 10 $reboots --slow copilot@17s > reboots
+grep -q 'executed   pilot 40000, copilot 40000, follower1 40000' reboots
+awk '$1 == "delays" { seen = 1; longest = $NF + 0 } END { exit !(seen && longest <= 25) }' reboots
