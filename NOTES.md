@@ -1,19 +1,9 @@
 # Notes
 
 ## Open questions about the spec
-- **Is a lost leader replaced?** The spec names takeovers but no view change, so the two leaders are
-  fixed. One leader and a majority of the replicas are enough to go on. With both leaders down,
-  nothing runs until one returns.
-- **How much of the Copilot paper is meant?** We follow its ordering, execution, fast takeovers and
-  skipping of entries whose command has run. We leave out its ping-pong batching, so cycles and
-  second round trips are more common than there. The fast path takes a simple majority. That's the
-  paper's quorum for 3 and 5 replicas, and is smaller from 7 up. It's safe because only the two
-  leaders take entries over, and each knows its own log, so it would have to grow with view changes.
-- **What survives a crash?** We assume a disk. A replica that restarts still has its logs, its
-  promises and its record of what it executed. It loses its timers, the rounds that it was leading
-  and every message that reached it while it was down.
-- **What does a command do?** The spec doesn't say, so a command is just an identity: its client and
-  that client's count. Executing it adds it to the replica's order.
+- **Should a night stall when only a slow machine is behind?** A night waits for a slow machine to
+  execute every command. If that takes longer than `--patience`, as with `--slow pilot@0s --slow-by
+  100s`, it ends as stalled, although every command was answered within the bound.
 
 ## Rules that must always hold
 1. Every replica executes commands in the same order.
@@ -21,16 +11,33 @@
 3. When entries depend on each other in a circle, the first leader's goes first.
 4. A takeover never changes an entry that may already have committed.
 5. A command that was answered is never lost: every replica that stays up executes it.
-6. One slow, paused or crashed machine doesn't stall the night.
+6. One faulty machine never stalls the night, however often and in whatever ways it fails.
+   README.md gives the bound on the delay.
+7. A leader that restarts while the other is down for good still finishes the night.
 
 ## Other rules
+- The two leaders are fixed, with no view change. One leader and a majority of the replicas are
+  enough to go on. With both leaders down, nothing runs until one returns.
+- We follow the Copilot paper's ordering, execution, fast takeovers and skipping of entries whose
+  command has run. We leave out its ping-pong batching, so cycles and second round trips are more
+  common than there.
+- The fast path takes a simple majority. That's the paper's quorum for 3 and 5 replicas, and is
+  smaller from 7 up. It's safe because only the two leaders take entries over, and each knows its
+  own log, so it would have to grow with view changes.
+- A replica that restarts still has its logs, its promises and its record of what it executed. It
+  loses its timers, the rounds that it was leading and every message that reached it while it was
+  down.
+- A command is just an identity: its client and that client's count. Executing it adds it to the
+  replica's order.
 - A leader takes over a blocking entry once its own entry has been committed for `--takeover-after`.
 - The resend period is ten times `--latency`, and at least 20ms. Clients resend and replicas send a
   heartbeat once in each. A leader's wait between resends doubles, up to 16 periods.
 - An unfinished entry that blocks nothing is also taken over, after `--takeover-after` and four or
   five resend periods. So a leader that stays very slow has most of its entries taken over.
-- A leader "takes back" its own unfinished entries after a restart, or if the other leader began a
-  takeover and didn't finish it. The report counts these as takeovers.
+- A leader that restarts carries on with its own unfinished entries, from what's on its disk. That
+  isn't a takeover.
+- A leader "takes back" its own entry only if a takeover of it began and wasn't finished. It first
+  waits at least a resend period, even after a restart. The report counts these as takeovers.
 - A takeover is reported when its leader commits the entry. One that finds it committed isn't.
 - A leader whose entry became a no-op proposes the command again, unless it has been executed.
 - Each client has one command under way at a time, and the commands are dealt out to them in turn.

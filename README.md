@@ -56,8 +56,13 @@ Faults can be repeated and can overlap. `--seed` picks another night, and `--hel
 
     tmp/main --replicas 5 --commands 10000 --clients 10 --chaos 50 --loss 5 --summary
 
-It exits with 0 if the night finished, 1 if it stalled, 2 for a wrong option and 3 if the replicas
-broke a rule. A million commands on three replicas take about 9 seconds and 1 GB.
+With the default latency and takeover timeout and no loss, **no command takes longer than 25ms while
+only one machine is faulty.** That holds for any number of crashes, pauses and slow spells on it, of
+any lengths. It's the takeover timeout of 10ms, and ten messages of at most 1.5ms: one from the
+observer, four to commit, four to take over and one back.
+
+The program exits with 0 if the night finished, 1 if it stalled, 2 for a wrong option and 3 if the
+replicas broke a rule. A million commands on three replicas take about 9 seconds and 1 GB.
 
 ## The code
 
@@ -85,8 +90,8 @@ Those proofs are single steps. That the leaders' messages meet their conditions 
 so that the whole cluster keeps one order and no takeover changes a commit, is only tested. The
 tests run 3 to 7 replicas under random schedules that lose, repeat and reorder messages, fire timers
 early and restart replicas. It's also only tested that every command is executed in the end, that
-with the default timings one faulty machine delays none by more than 25ms, and that the simulator
-and its report are right.
+the 25ms bound holds, on random runs of up to 40 faults on one machine, and that the simulator and
+its report are right.
 
 At the end of every run, the program checks that the replicas agree on the order and on each
 committed entry, that no command ran twice, that no copilot entry ran before a pilot entry that it
