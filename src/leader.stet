@@ -1,8 +1,8 @@
 // What the pilot and the copilot do beyond following: they bring entries to a commit.
 // All of this state is lost in a crash.
 //
-// A leader only outbids another round once that has had longer than a healthy round takes.
-// Otherwise a faulty leader could keep interrupting the healthy one.
+// An owner never outbids a takeover of its entry before a healthy leader would have finished it.
+// Otherwise a faulty owner could keep interrupting the healthy one.
 import ./entries {
   Ballot, Command, EntryId, Placement, ReplicaId, Side, Value, first_ballot, majority_of,
 }
