@@ -37,7 +37,8 @@ fn Adversary.act(edit self, edit cluster: Cluster) {
   if @rng.chance(0.08) {
     cluster.submit(@rng.below(2), @rng.below(@commands))
   } else if @rng.chance(@restart_rate) {
-    cluster.restart(@rng.below(3))
+    // The leaders have the most to lose, so they get their share of restarts in any cluster.
+    cluster.restart(@rng.below(if @rng.chance(0.5) { 2 } else { size }))
   } else if @rng.chance(@timer_rate) {
     (id, timer) = cluster.timers.swap_remove(@rng.below(cluster.timers.size))
     cluster.give(id, :timer(timer))
