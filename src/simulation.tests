@@ -94,7 +94,7 @@ fn troubles(replica: ReplicaId, edit rng: random.Rng) -> List<Fault> {
   faults
 }
 
-fn varied_plan(replicas: Replicas, edit rng: random.Rng) -> Plan {
+fn varied_plan(replicas: Size, edit rng: random.Rng) -> Plan {
   clients = rng.between(1, 5)
   Plan {
     seed: rng.below(1_000_000),
@@ -114,6 +114,24 @@ test "no one machine holds a command up for longer by failing many times, in man
   var rng = random.new(seed)
   for victim in [0, 1, 0, 1, 0, 1, 2] {
     plan = varied_plan(replicas, edit rng)
+    outcome = run_night(plan, troubles(victim, edit rng))
+    expect_complete(plan, outcome)
+    expect outcome.longest_delay() <= 25ms
+  }
+}
+
+type ManyReplicas = Size where 3 <= it <= 25
+
+// A night's work grows with replicas times observers, so the small clusters get the largest crowds.
+test "the bound also holds with many replicas or many observers, whichever machine fails" (
+  seed: u64,
+  replicas: ManyReplicas,
+) {
+  set_time_limit(120s)
+  var rng = random.new(seed)
+  for victim in [0, 1, rng.between(2, replicas - 1)] {
+    clients = rng.between(6, 300 / replicas)
+    plan = Plan { ..varied_plan(replicas, edit rng), clients, commands: 5 * clients }
     outcome = run_night(plan, troubles(victim, edit rng))
     expect_complete(plan, outcome)
     expect outcome.longest_delay() <= 25ms

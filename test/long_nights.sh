@@ -25,3 +25,11 @@ reboots=$(seq 5 17 34000 | sed 's/.*/--crash copilot@&ms+15ms/')
 "$PROGRAM" --summary --commands 40000 --clients 10 $reboots --slow copilot@17s > reboots
 grep -q 'executed   pilot 40000, copilot 40000, follower1 40000' reboots
 awk '$1 == "delays" { seen = 1; longest = $NF + 0 } END { exit !(seen && longest <= 25) }' reboots
+
+# The bound holds for a large cluster and for a crowd of observers, whichever leader fails.
+for size in '--replicas 51 --clients 20 --commands 1000' '--replicas 4 --clients 1000 --commands 20000'; do
+  for who in pilot copilot; do
+    "$PROGRAM" --summary $size --pause $who@9ms+30ms --crash $who@60ms+5ms --slow $who@70ms > large
+    awk '$1 == "delays" { seen = 1; longest = $NF + 0 } END { exit !(seen && longest <= 25) }' large
+  done
+done
