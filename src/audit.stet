@@ -6,6 +6,7 @@ import ./merge { Execution }
 pub table Violation | description: Str {
   orders_differ     | "two replicas executed commands in different orders"
   executed_twice    | "a command was executed twice"
+  ran_uncommitted   | "a command ran from an entry that hadn't committed it"
   pilot_overtaken   | "a copilot entry ran before a pilot entry that it depends on"
   entry_changed     | "an entry committed two different values"
   answer_lost       | "a command was answered and never executed"
@@ -20,35 +21,60 @@ pub fn audit(records: [Record], answered: [Command]) -> Violation? {
     return :orders_differ
   }
 
-  executed = Set.of(furthest.order.map(execution => execution.command))
-  if executed.size < furthest.order.size { return :executed_twice }
-  if is_pilot_overtaken(furthest) { return :pilot_overtaken }
-  if Side.all.any(side => commits_differ(records, side)) { return :entry_changed }
-  if answered.any(command => not executed.has(command)) { return :answer_lost }
+  var positions = Map<Command, Size>()
+  for position, execution in furthest.order { positions[execution.command] = position }
+  if positions.size < furthest.order.size { return :executed_twice }
+  if records.any(record => ran_uncommitted(record)) { return :ran_uncommitted }
+  pilot_commits = commits_in(records, :pilot) else return :entry_changed
+  if commits_in(records, :copilot) is none { return :entry_changed }
+  if records.any(record => is_pilot_overtaken(record, pilot_commits, positions)) {
+    return :pilot_overtaken
+  }
+
+  if answered.any(command => not positions.has(command)) { return :answer_lost }
   none
 }
 
-fn is_pilot_overtaken(record: Record) -> Bool {
-  var depended_on = 0
-  for execution in record.order {
-    entry = execution.entry
-    if entry.side == :pilot {
-      if entry.index < depended_on { return true }
-    } else if record.logs.slot(entry).committed is some(:run(placement)) {
-      depended_on = max(depended_on, placement.after)
+fn ran_uncommitted(record: Record) -> Bool {
+  not record.order.all(execution => {
+    record.logs.slot(execution.entry).committed is some(:run(placement))
+      and placement.command == execution.command
+  })
+}
+
+// What each entry of a log has committed on any replica. Returns none if two replicas disagree.
+fn commits_in(records: [Record], side: Side) -> List<Value?>? {
+  var values = List<Value?>()
+  for record in records {
+    values.grow_to(record.logs.of(side).size, none)
+    for index, slot in record.logs.of(side) {
+      value = slot.committed else continue
+      if values[index] is some(other) and other != value { return none }
+      values[index] = value
     }
   }
 
-  false
+  values
 }
 
-fn commits_differ(records: [Record], side: Side) -> Bool {
-  var values = Map<Size, Value>()
-  for record in records {
-    for index, slot in record.logs.of(side) {
-      if slot.committed is some(value) and values.get_or_insert(index, value) != value {
-        return true
+// A pilot entry counts even if this replica never heard of its commit, or never ran its command.
+fn is_pilot_overtaken(
+  record: Record,
+  pilot_commits: [Value?],
+  positions: Map<Command, Size>,
+) -> Bool {
+  var checked = 0
+  for position, execution in record.order {
+    if execution.entry.side == :copilot
+        and record.logs.slot(execution.entry).committed is some(:run(placement)) {
+      for value in pilot_commits[checked..max(checked, placement.after)] {
+        if value is some(:run(needed))
+            and not (positions.get(needed.command) is some(ran) and ran < position) {
+          return true
+        }
       }
+
+      checked = max(checked, placement.after)
     }
   }
 

@@ -1,33 +1,59 @@
+import ./entries { EntryId }
 import ./samples { c, command, p, run }
 
 const first = Execution { command: command(1), entry: p(1) }
 const second = Execution { command: command(2), entry: c(1) }
 
-// Audits two replicas that hold a cycle of P1 and C1, unless the second has another value for C1.
+fn logs_with(commits: [(EntryId, Value)]) -> Logs {
+  var logs = Logs()
+  for (entry, value) in commits { logs.commit(entry, value) }
+  logs
+}
+
+const cycle: List<(EntryId, Value)> = [(p(1), run(1, after: 1)), (c(1), run(2, after: 1))]
+
+// Audits two replicas that hold a cycle of P1 and C1, unless the second has other commits. The
+// answer mustn't depend on which replica is listed first.
 fn verdict(
   ours: [Execution],
   theirs: [Execution],
-  their_c1: Value = run(2, after: 1),
+  their_commits: [(EntryId, Value)] = cycle,
 ) -> Violation? {
-  var our_logs = Logs(), their_logs = Logs()
-  our_logs.commit(p(1), run(1, after: 1))
-  our_logs.commit(c(1), run(2, after: 1))
-  their_logs.commit(c(1), their_c1)
-  audit(
-    [Record { logs: our_logs, order: ours }, Record { logs: their_logs, order: theirs }],
-    [command(1)],
-  )
+  our_logs = logs_with(cycle)
+  their_logs = logs_with(their_commits)
+  records = [Record { logs: our_logs, order: ours }, Record { logs: their_logs, order: theirs }]
+  violation = audit(records, [command(1)])
+  expect audit(records.reversed(), [command(1)]) == violation
+  violation
 }
 
 test "a replica may be behind" {
   expect verdict([first, second], [first]) is none
   expect verdict([], [first, second]) is none
+  expect verdict([first, second], [], their_commits: []) is none
 }
 
 test "each broken rule is noticed" {
   expect verdict([first, second], [second]) == :orders_differ
   expect verdict([first, Execution { ..second, command: command(1) }], []) == :executed_twice
   expect verdict([second, first], []) == :pilot_overtaken
-  expect verdict([first], [], their_c1: :no_op) == :entry_changed
-  expect verdict([second], []) == :answer_lost
+  expect verdict([first], [], their_commits: [(each(p(1), c(1)), :no_op)]) == :entry_changed
+  expect verdict([], []) == :answer_lost
+}
+
+test "a replica that's behind is caught running an entry that it hasn't committed" {
+  expect verdict([first, second], [first], their_commits: []) == :ran_uncommitted
+  expect verdict([Execution { ..first, command: command(3) }], []) == :ran_uncommitted
+}
+
+test "a pilot entry is overtaken even if it never ran, or only another replica saw it commit" {
+  expect verdict([second], []) == :pilot_overtaken
+  expect verdict([], [second], their_commits: cycle[1..]) == :pilot_overtaken
+}
+
+test "a pilot entry isn't overtaken if it's a no-op, or its command ran from the other log" {
+  needed = each(Value.no_op, run(2, after: 1))
+  logs = logs_with([(p(1), needed), (c(1), run(2, after: 0)), (c(2), run(3, after: 1))])
+  order = [second, Execution { command: command(3), entry: c(2) }]
+  expect audit([Record { logs, order }], []) is none
 }
