@@ -4,7 +4,7 @@ import io
 import ./machine { Fault }
 import ./plan { Plan }
 import ./report { report }
-import ./simulation { run_night }
+import ./simulation { Outcome, run_night }
 import ./window { Window }
 
 // Simulates an observatory whose commands are ordered by two leaders, as in the Copilot protocol.
@@ -32,6 +32,11 @@ const stalled_code: u8 = 1
 const broken_rule_code: u8 = 3
 
 fn main() -> u8 {
+  // The exit code is 3 just if the audit found a broken rule, even in a night that also stalled.
+  claim every run_night returned outcome {
+    if succeeds { (result == 3) == (outcome.violation is not none) }
+  }
+
   options = cli.read<Options>("two-leaders") catch e { return cli.report(e) }
   faults = options.faults()
   if faults.any(fault => fault.replica >= options.plan.replicas) {
@@ -40,8 +45,12 @@ fn main() -> u8 {
     )
   }
 
-  outcome = run_night(options.plan, faults)
-  io.with_stdout(add => add(report(options.plan, outcome, options.summary)))
+  conclude(options.plan, run_night(options.plan, faults), options.summary)
+}
+
+// Prints the report, and returns the exit code.
+fn conclude(plan: Plan, outcome: Outcome, is_summary: Bool) -> u8 {
+  io.with_stdout(add => add(report(plan, outcome, is_summary)))
   if outcome.violation is not none {
     broken_rule_code
   } else if outcome.is_stalled {

@@ -37,6 +37,24 @@ test "a night that stalls ends with 1" with scenarios {
   })
 }
 
+// No options lead to a broken rule, so this stands in for main and plants one.
+fn conclude_broken_night() -> u8 {
+  plan = Plan { loss: if Env.args().is_empty() { 0 } else { 100 }, patience: 1s }
+  outcome = Outcome { ..run_night(plan), violation: :orders_differ }
+  conclude(plan, outcome, is_summary: true) catch e { panic("{e}") }
+}
+
+test "a night whose audit fails says so and ends with 3, even if it stalled" with scenarios {
+  (arguments, answered) = each(("", "12 of 12"), ("stall", "0 of 12"))
+  scenarios.run(conclude_broken_night, autostart: false, () => {
+    result = run_command(arguments)
+    expect result.exit_code == 3 and result.stdout.contains("answered   {answered}")
+    expect result.stdout.ends_with(
+      "A RULE WAS BROKEN: two replicas executed commands in different orders.\n"
+    )
+  })
+}
+
 test "a plan that makes no sense ends with 2" with scenarios {
   (arguments, message) = each(
     ("--replicas 2", "--replicas must be at least 3"),

@@ -1,5 +1,6 @@
 import ./machine { FaultKind }
 import ./plan { Percent }
+import ./samples { command, p, run }
 
 fn Outcome.longest_delay(self) -> Duration {
   @trips.values().filter_map(trip => trip.answer?.delay).max() else 0s
@@ -53,6 +54,18 @@ test "a night without a network stalls" {
 test "a night that outlasts the clock is given up" {
   ages = 24h * 365 * 30_000
   expect run_night(Plan { gap: ages, latency: ages, patience: ages }).is_stalled
+}
+
+test "the outcome has the audit of every replica, and of the answers" {
+  var night = Simulation(Plan {}, [])
+  expect night.outcome().violation is none
+  night.answered.push(command(1))
+  expect night.outcome().violation == :answer_lost
+
+  // The last replica is told of a commit that never happened.
+  night.run_replica(0, :message(1, :commit(p(1), run(1, after: 0))))
+  night.run_replica(2, :message(1, :commit(p(1), run(2, after: 0))))
+  expect night.outcome().violation == :orders_differ
 }
 
 type Replicas = Size where 3 <= it <= 6
