@@ -1,5 +1,6 @@
 // What the pilot and the copilot do beyond following: they bring entries to a commit.
-// All of this state is lost in a crash.
+// All of this state is lost in a crash, so a leader records each decision in its logs before it
+// sends it.
 //
 // An owner never outbids a takeover of its entry before a healthy leader would have finished it.
 // Otherwise a faulty owner could keep interrupting the healthy one.
@@ -110,14 +111,18 @@ pub fn Leader.on_reply(
   match reply {
     :voted(after) => if edit round.phase is :voting(proposal, votes) {
       votes[from] = after
-      if votes.size >= majority { @count_votes(entry, proposal, votes.values(), edit out) }
+      if votes.size >= majority {
+        @count_votes(entry, proposal, votes.values(), edit logs, edit out)
+      }
     }
     :promised(ballot, report) => if ballot == round.ballot
         and edit round.phase is :preparing(reports) {
       reports[from] = report
-      if reports.size >= majority and choose(entry, reports, logs.of(@side)) is some(choice) {
+      if reports.size >= majority
+          and reports.has(@side.replica())
+          and choose(entry, reports, logs.of(@side)) is some(choice) {
         round.reason = choice.reason
-        @ask_to_accept(entry, choice.value, edit out)
+        @ask_to_accept(entry, choice.value, edit logs, edit out)
       }
     }
     :accepted(ballot) => if ballot == round.ballot
@@ -239,13 +244,15 @@ fn Leader.count_votes(
   entry: EntryId,
   proposal: Placement,
   votes: [Size],
+  edit logs: Logs,
   edit out: List<Output>,
 ) {
   after = dependency_for(proposal, votes)
   if after == proposal.after {
+    _ = logs.accept(entry, first_ballot, :run(proposal))
     @commit(entry, :run(proposal), edit out)
   } else {
-    @ask_to_accept(entry, :run(Placement { ..proposal, after }), edit out)
+    @ask_to_accept(entry, :run(Placement { ..proposal, after }), edit logs, edit out)
   }
 }
 
@@ -258,9 +265,17 @@ fn dependency_for(proposal: Placement, votes: [Size]) -> Size {
   after
 }
 
-fn Leader.ask_to_accept(edit self, entry: EntryId, value: Value, edit out: List<Output>) {
+fn Leader.ask_to_accept(
+  edit self,
+  entry: EntryId,
+  value: Value,
+  edit logs: Logs,
+  edit out: List<Output>,
+) {
+  ballot = @rounds[entry].ballot
+  _ = logs.accept(entry, ballot, value)
   @rounds[entry].phase = :accepting(value, Set())
-  @broadcast(:request(entry, :accept(@rounds[entry].ballot, value)), edit out)
+  @broadcast(:request(entry, :accept(ballot, value)), edit out)
 }
 
 fn Leader.commit(edit self, entry: EntryId, value: Value, edit out: List<Output>) {

@@ -1,0 +1,34 @@
+// A leader by itself, whose messages to its own replica never arrive.
+import ./logs { Accepted }
+import ./samples { command, p, placed, run }
+
+const config = Config { replicas: 3, takeover_after: 10ms, resend_after: 20ms }
+
+test "an owner has recorded its decision by the time that it sends it, on either path" {
+  after = each(0, 1)
+  var logs = Logs(), out = List<Output>()
+  var leader = Leader.start(:pilot, config, logs, edit out)
+  leader.order(command(1), edit logs, edit out)
+  leader.on_reply(0, p(1), :voted(0), edit logs, edit out)
+  leader.on_reply(2, p(1), :voted(after), edit logs, edit out)
+  expect logs.slot(p(1)).accepted == Accepted { ballot: 0, value: run(1, after) }
+
+  out.clear()
+  _ = Leader.start(:pilot, config, logs, edit out)
+  expect out.has(:send(2, :request(p(1), :accept(0, run(1, after)))))
+}
+
+test "a takeover chooses nothing until it has its own leader's report" {
+  var logs = Logs(), out = List<Output>()
+  var leader = Leader.start(:copilot, config, logs, edit out)
+  leader.on_timer(:abandoned(0, 1), Merge(), edit logs, edit out)
+  out.clear()
+  agreed = Report { fast_accepted: placed(1, after: 0) }
+  for from in [0, 2] {
+    leader.on_reply(from, p(1), :promised(2, agreed), edit logs, edit out)
+  }
+
+  expect out == []
+  leader.on_reply(1, p(1), :promised(2, Report {}), edit logs, edit out)
+  expect logs.slot(p(1)).accepted == Accepted { ballot: 2, value: :no_op }
+}
