@@ -34,6 +34,10 @@ pub data Placement { command: Command, after: Size }
 // What an entry can commit. Only a takeover makes a no-op.
 pub type Value = run(Placement) | no_op
 
+pub spec fn Value.dependency(self) -> Int {
+  if self is :run(placement) { placement.after } else { 0 }
+}
+
 // Two entries of different logs are compatible if at least one depends on the other. Otherwise
 // replicas could execute them in either order.
 pub fn are_compatible(index: Size, after: Size, other_index: Size, other_after: Size) -> Bool {
