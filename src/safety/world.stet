@@ -1,6 +1,6 @@
 // The logs of a whole cluster at one moment, as only a proof can see them, and what it means for
 // an entry to be decided there.
-part ballots
+part ballots, soundness
 
 import ../entries { Ballot, EntryId, Placement, ReplicaId, Side, Value, first_ballot }
 import ../logs { Acceptance, Logs }
