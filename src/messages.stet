@@ -1,6 +1,6 @@
 // All that goes into a replica and comes out of it. A replica has no clock and no network of its
 // own.
-import ./entries { Ballot, Command, EntryId, Placement, ReplicaId, Side, Value }
+import ./entries { Ballot, Command, EntryId, Placement, ReplicaId, Side, Value, first_ballot }
 import ./takeover { Choice, Report }
 
 // What a leader asks of every replica, about one entry.
@@ -8,6 +8,13 @@ pub type Request =
   | propose(Placement)  // FastAccept, in the Copilot paper
   | prepare(Ballot)     // begins a takeover
   | accept(Ballot, Value)
+
+pub spec fn Request.ballot(self) -> Ballot {
+  match self {
+    :propose(_) => first_ballot
+    :prepare(ballot) | :accept(ballot, _) => ballot
+  }
+}
 
 pub type Reply =
   | voted(after: Size)

@@ -2,9 +2,10 @@
 // first two also lead.
 import ./entries { Command, EntryId, ReplicaId, Side, Value }
 import ./leader { Leader }
-import ./logs { Logs, carries_on }
+import ./logs { Accepted, Logs, Slot, carries_on }
 import ./merge { Merge }
 import ./messages { Config, Input, Message, Output, Reply, Request }
+import ./safety/world { is_true_reply }
 import ./takeover { Report }
 
 // A replica that's behind gets at most this many entries of a log for each heartbeat that it sends.
@@ -111,6 +112,16 @@ fn Replica.on_command(edit self, command: Command, edit out: List<Output>) {
 }
 
 fn Replica.respond(edit self, entry: EntryId, request: Request) -> Message {
+  // It answers with the commit if it knows of one, and otherwise with what it has just recorded.
+  claim if (old @logs).slot(entry).committed is some(value) {
+    result == :commit(entry, value) and identical(@logs, old @logs)
+  } else {
+    result is :reply(about, reply)
+      and about == entry
+      and answers(request, reply, (old @logs).slot(entry), @logs.slot(entry))
+      and is_true_reply(@logs, entry, reply)
+  }
+
   slot = @logs.slot(entry)
   if slot.committed is some(value) { return :commit(entry, value) }
 
@@ -129,6 +140,20 @@ fn Replica.respond(edit self, entry: EntryId, request: Request) -> Message {
   }
 
   :reply(entry, reply else :refused(slot.promised))
+}
+
+// A request is refused just if its ballot is below the promise, and then nothing is recorded.
+spec fn answers(request: Request, reply: Reply, was: Slot, now: Slot) -> Bool {
+  if request.ballot() < was.promised { return reply == :refused(was.promised) and now == was }
+  match request {
+    :propose(proposal) => now.vote is some(vote)
+      and reply == :voted(vote.after)
+      and (was.vote == vote or vote.proposal == proposal)
+    :prepare(ballot) => reply == :promised(ballot, Report.of(now)) and now.promised == ballot
+    :accept(ballot, value) => reply == :accepted(ballot)
+      and now.accepted == Accepted { ballot, value }
+      and now.promised == ballot
+  }
 }
 
 fn Replica.on_commit(edit self, entry: EntryId, value: Value, edit out: List<Output>) {
