@@ -31,26 +31,56 @@ pub table Reason | explanation: Str {
 
 pub data Choice { value: Value, reason: Reason }
 
-// The reports come from a majority that includes the leader itself, and `own_log` is the log that
-// it leads. Returns none if the choice has to wait for one of the leader's own entries to commit.
-pub fn choose(entry: EntryId, reports: Map<ReplicaId, Report>, own_log: [Slot]) -> Choice? {
-  // A proposal is only revived if each of the leader's own entries is sure to be compatible with
-  // it.
-  claim if result is some(choice)
-      and choice.value is :run(proposal)
-      and every _, report in reports { report.accepted is none } {
-    every index, own in own_log {
-      proposal.after > index or match own.committed {
-        some(:no_op) => true
-        some(:run(placement)) => placement.after > entry.index
-        none => own.vote is some(vote) and vote.proposal.after > entry.index
+// The value that was accepted under the highest ballot, if any was. Otherwise the proposal, if it
+// may have committed on the fast path, or a no-op if it can't have.
+pub spec fn follows_from(
+  entry: EntryId,
+  reports: Map<ReplicaId, Report>,
+  own_log: [Slot],
+  value: Value,
+) -> Bool {
+  if any _, report in reports { report.accepted is not none } {
+    return any _, report in reports {
+      report.accepted is some(latest) and latest.value == value and every _, other in reports {
+        if other.accepted is some(accepted) { accepted.ballot <= latest.ballot }
       }
     }
   }
 
+  match value {
+    :run(proposal) => not reports.has(entry.side.replica())
+      and (any _, report in reports { report.fast_accepted == proposal })
+      and every index, own in own_log { proposal.after > index or is_sure_to_follow(own, entry) }
+    :no_op => reports.has(entry.side.replica())
+      or (every _, report in reports { report.fast_accepted is none })
+      or any _, report in reports {
+        report.fast_accepted is some(proposal) and any index, own in own_log {
+          own.committed is some(:run(placement))
+            and proposal.after <= index
+            and placement.after <= entry.index
+        }
+      }
+  }
+}
+
+// A proposal is only revived if each of the leader's own entries is sure to be compatible with it.
+spec fn is_sure_to_follow(own: Slot, entry: EntryId) -> Bool {
+  match own.committed {
+    some(:no_op) => true
+    some(:run(placement)) => placement.after > entry.index
+    none => own.vote is some(vote) and vote.proposal.after > entry.index
+  }
+}
+
+// The reports come from a majority that includes the leader itself, and `own_log` is the log that
+// it leads. Returns none if the choice has to wait for one of the leader's own entries to commit.
+pub fn choose(entry: EntryId, reports: Map<ReplicaId, Report>, own_log: [Slot]) -> Choice? {
+  claim if result is some(choice) { follows_from(entry, reports, own_log, choice.value) }
+
   // It only ever waits for an entry that's unfinished.
   claim if result is none {
-    any own in own_log { own.committed is none }
+    (any own in own_log { own.committed is none })
+      and every _, report in reports { report.accepted is none }
   }
 
   if latest_accepted(reports) is some(latest) {

@@ -1,11 +1,11 @@
 // The logs of a whole cluster at one moment, as only a proof can see them, and what it means for
 // an entry to be decided there.
-part ballots, soundness, evidence
+part ballots, soundness, evidence, choices
 
 import ../entries { Ballot, EntryId, Placement, ReplicaId, Side, Value, first_ballot }
 import ../logs { Acceptance, Accepted, Logs }
 import ../messages { Message, Output, Reply, Request, Timer }
-import ../takeover { Report }
+import ../takeover { Report, follows_from }
 
 // Each replica's logs, by its id.
 pub data World { disks: List<Logs> } where disks.size >= 2
