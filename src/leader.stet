@@ -4,12 +4,18 @@
 //
 // An owner never outbids a takeover of its entry before a healthy leader would have finished it.
 // Otherwise a faulty owner could keep interrupting the healthy one.
+part safety/rounds
+
 import ./entries {
   Ballot, Command, EntryId, Placement, ReplicaId, Side, Value, first_ballot, majority_of,
 }
-import ./logs { Logs, Slot }
+import ./logs { Acceptance, Logs, Slot }
 import ./merge { Merge }
 import ./messages { Config, Message, Output, Reply, Request, Timer }
+import ./safety/world {
+  World, acceptors_decide, choice_is_permitted, counted_votes_permit, approval_survives,
+  is_true_timer, leader_of,
+}
 import ./takeover { Choice, Reason, Report, choose }
 
 // Each phase collects the replies to one request, until a majority has answered.
@@ -43,6 +49,14 @@ fn Round.request(self) -> Request? {
 // Rebuilds a leader's round for one of its own entries after a crash. It records each request
 // before anyone else sees it, so the slot has all that it ever asked for under the first ballot.
 fn Round.resumed(slot: Slot) -> Round {
+  // It asks for the value that it last asked for, or for nothing once a takeover has begun.
+  claim match result.request() {
+    some(:propose(proposal)) => slot.accepted is none and slot.vote?.proposal == proposal
+    some(:accept(ballot, value)) => ballot == first_ballot and slot.accepted?.value == value
+    some(:prepare(_)) => false
+    none => slot.promised > first_ballot
+  }
+
   phase: Phase = if slot.promised > first_ballot {
     :yielding
   } else if slot.accepted is some(accepted) {
@@ -69,6 +83,12 @@ const abandoned_after_resends = 4
 
 // A leader that restarts carries on with its unfinished entries, and takes no new ballot for them.
 pub fn Leader.start(side: Side, config: Config, logs: Logs, edit out: List<Output>) -> Leader {
+  claim every world: World {
+    if world.approves(side.replica(), logs, old out) and config.replicas == world.disks.size {
+      result.behaves(world, logs, out) and result.is_justified(world, side.replica(), logs)
+    }
+  }
+
   var leader = Leader { side, config }
   for index, slot in logs.of(side) {
     if slot.committed is none {
@@ -81,15 +101,24 @@ pub fn Leader.start(side: Side, config: Config, logs: Logs, edit out: List<Outpu
 
 // Puts a client's command in this leader's log, unless it's there already.
 pub fn Leader.order(edit self, command: Command, edit logs: Logs, edit out: List<Output>) {
+  claim every world: World {
+    if (old self).behaves(world, old logs, old out) { @behaves(world, logs, out) }
+  }
+
   if @proposed.has(command) { return }
   @propose(command, edit logs, edit out)
 }
 
 // A new entry depends on all that this leader has heard of in the other log.
 fn Leader.propose(edit self, command: Command, edit logs: Logs, edit out: List<Output>) {
+  claim every world: World {
+    if (old self).behaves(world, old logs, old out) { @behaves(world, logs, out) }
+  }
+
   entry = EntryId { side: @side, index: logs.of(@side).size }
   proposal = Placement { command, after: logs.of(@side.other()).size }
   _ = logs.vote(entry, proposal)
+  proof approval_survives(@side.replica(), old logs, logs, out)
   @proposed.add(command)
   @pursue(entry, Round { ballot: first_ballot, phase: :voting(proposal, Map()) }, edit out)
 }
@@ -102,6 +131,14 @@ pub fn Leader.on_reply(
   edit logs: Logs,
   edit out: List<Output>,
 ) {
+  claim every world: World {
+    if (old self).behaves(world, old logs, old out)
+        and identical(world.leader(@side), old logs)
+        and world.was_sent(from, :reply(entry, reply)) {
+      @behaves(world, logs, out)
+    }
+  }
+
   edit round = @rounds.get(entry) else return
 
   // An owner that has promised a takeover must not commit on the fast path afterward.
@@ -121,6 +158,7 @@ pub fn Leader.on_reply(
       if reports.size >= majority
           and reports.has(@side.replica())
           and choose(entry, reports, logs.of(@side)) is some(choice) {
+        proof choice_is_permitted(Acceptance { entry, ballot, value: choice.value }, reports)
         round.reason = choice.reason
         @ask_to_accept(entry, choice.value, edit logs, edit out)
       }
@@ -128,9 +166,13 @@ pub fn Leader.on_reply(
     :accepted(ballot) => if ballot == round.ballot
         and edit round.phase is :accepting(value, acceptors) {
       acceptors.add(from)
+      proof acceptors_decide(Acceptance { entry, ballot, value }, from, acceptors)
       if acceptors.size >= majority { @commit(entry, value, edit out) }
     }
-    :refused(promised) => _ = logs.promise(entry, promised)
+    :refused(promised) => {
+      _ = logs.promise(entry, promised)
+      proof approval_survives(@side.replica(), old logs, logs, out)
+    }
   }
 }
 
@@ -143,6 +185,13 @@ pub fn Leader.on_commit(
   edit logs: Logs,
   edit out: List<Output>,
 ) {
+  claim every world: World {
+    if (old self).behaves(world, old logs, old out)
+        and value.dependency() <= (old logs).of(entry.side.other()).size {
+      @behaves(world, logs, out)
+    }
+  }
+
   @rounds.swap_remove(entry)
   if entry.side != @side { return }
 
@@ -169,6 +218,13 @@ pub fn Leader.on_timer(
   edit logs: Logs,
   edit out: List<Output>,
 ) {
+  claim every world: World {
+    if (old self).behaves(world, old logs, old out)
+        and is_true_timer(@side.replica(), old logs, timer) {
+      @behaves(world, logs, out)
+    }
+  }
+
   match timer {
     :blocked(from, to) => for index in from..to {
       entry = EntryId { side: @side.other(), index }
@@ -187,6 +243,10 @@ pub fn Leader.on_timer(
 // An entry that doesn't block this leader may still block a replica that missed its proposal, and
 // its owner may have executed it and then crashed. So every entry is finished in the end.
 fn Leader.watch_other_log(edit self, logs: Logs, edit out: List<Output>) {
+  claim every world: World {
+    if (old self).behaves(world, logs, old out) { @behaves(world, logs, out) }
+  }
+
   size = logs.of(@side.other()).size
   if size == @watched { return }
   wait = @config.takeover_after + @config.resend_after * abandoned_after_resends
@@ -201,6 +261,12 @@ fn Leader.take_over_unfinished(
   edit logs: Logs,
   edit out: List<Output>,
 ) {
+  claim every world: World {
+    if (old self).behaves(world, old logs, old out) and to <= (old logs).of(@side.other()).size {
+      @behaves(world, logs, out)
+    }
+  }
+
   for index in from..to {
     entry = EntryId { side: @side.other(), index }
     if logs.slot(entry).committed is none and not @rounds.has(entry) {
@@ -210,6 +276,10 @@ fn Leader.take_over_unfinished(
 }
 
 fn Leader.retry(edit self, entry: EntryId, edit logs: Logs, edit out: List<Output>) {
+  claim every world: World {
+    if (old self).behaves(world, old logs, old out) { @behaves(world, logs, out) }
+  }
+
   round = @rounds[entry]
   promised = logs.slot(entry).promised
   if promised > round.ballot {
@@ -225,13 +295,30 @@ fn Leader.retry(edit self, entry: EntryId, edit logs: Logs, edit out: List<Outpu
 
 // Promising first records the ballot, so that it's never used again, even after a crash.
 fn Leader.take_over(edit self, entry: EntryId, edit logs: Logs, edit out: List<Output>) {
+  claim every world: World {
+    if (old self).behaves(world, old logs, old out)
+        and entry.index < (old logs).of(entry.side).size {
+      @behaves(world, logs, out)
+    }
+  }
+
   ballot = @side.ballot_above(logs.slot(entry).promised)
   _ = logs.promise(entry, ballot)
+  proof approval_survives(@side.replica(), old logs, logs, out)
   @pursue(entry, Round { ballot, phase: :preparing(Map()) }, edit out)
 }
 
 // Sends a round's request, and sets the timer that will send it again.
 fn Leader.pursue(edit self, entry: EntryId, take round: Round, edit out: List<Output>) {
+  claim every world: World {
+    every logs: Logs {
+      if (old self).behaves(world, logs, old out)
+          and round.is_justified(world, @side, logs, entry) {
+        @behaves(world, logs, out)
+      }
+    }
+  }
+
   if round.request() is some(request) { @broadcast(:request(entry, request), edit out) }
   out.push(:set_timer(@config.resend_after * round.backoff, :retry(entry, round.ballot)))
   @rounds[entry] = round
@@ -247,9 +334,26 @@ fn Leader.count_votes(
   edit logs: Logs,
   edit out: List<Output>,
 ) {
+  claim every world: World {
+    if (old self).behaves(world, old logs, old out)
+        and identical(world.leader(@side), old logs)
+        and (old logs).slot(entry).promised == first_ballot
+        and (old @rounds).get(entry)?.phase is some(:voting(asked, counted))
+        and asked == proposal
+        and counted.values() == votes
+        and 2 * votes.size > world.disks.size {
+      @behaves(world, logs, out)
+    }
+  }
+
   after = dependency_for(proposal, votes)
+  proof if @rounds.get(entry)?.phase is some(:voting(_, counted)) {
+    counted_votes_permit(entry, proposal, counted, after)
+  }
+
   if after == proposal.after {
     _ = logs.accept(entry, first_ballot, :run(proposal))
+    proof approval_survives(@side.replica(), old logs, logs, out)
     @commit(entry, :run(proposal), edit out)
   } else {
     @ask_to_accept(entry, :run(Placement { ..proposal, after }), edit logs, edit out)
@@ -272,13 +376,33 @@ fn Leader.ask_to_accept(
   edit logs: Logs,
   edit out: List<Output>,
 ) {
+  claim every world: World {
+    if (old self).behaves(world, old logs, old out)
+        and (old @rounds).get(entry) is some(round)
+        and round.phase is :voting(_, _) | :preparing(_)
+        and (old logs).slot(entry).promised <= round.ballot
+        and world.permits(Acceptance { entry, ballot: round.ballot, value }) {
+      @behaves(world, logs, out)
+    }
+  }
+
   ballot = @rounds[entry].ballot
   _ = logs.accept(entry, ballot, value)
+  proof approval_survives(@side.replica(), old logs, logs, out)
   @rounds[entry].phase = :accepting(value, Set())
   @broadcast(:request(entry, :accept(ballot, value)), edit out)
 }
 
 fn Leader.commit(edit self, entry: EntryId, value: Value, edit out: List<Output>) {
+  claim every world: World {
+    every logs: Logs {
+      if (old self).behaves(world, logs, old out)
+          and world.backs(@side.replica(), logs, :commit(entry, value)) {
+        @behaves(world, logs, out)
+      }
+    }
+  }
+
   if @rounds.swap_remove(entry)?.reason is some(reason) {
     out.push(:took_over(entry, Choice { value, reason }))
   }
@@ -287,5 +411,9 @@ fn Leader.commit(edit self, entry: EntryId, value: Value, edit out: List<Output>
 }
 
 fn Leader.broadcast(self, message: Message, edit out: List<Output>) {
+  claim every output in out {
+    (old out).has(output) or (output is :send(_, sent) and sent == message)
+  }
+
   for to in 0..@config.replicas { out.push(:send(to, message)) }
 }

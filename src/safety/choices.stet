@@ -18,40 +18,52 @@ pub spec fn World.has_reports(
   }
 }
 
-// An owner may take any dependency that covers a majority's votes.
+// An owner may take the latest dependency that a majority voted for.
 pub proof fn counted_votes_permit(
-  world: World,
   entry: EntryId,
   proposal: Placement,
   votes: Map<ReplicaId, Size>,
   after: Size,
 ) {
-  require world.is_sound() and world.has_proposed(entry, proposal)
-  require world.has_votes(entry, votes) and 2 * votes.size > world.disks.size
-  require after >= proposal.after and every _, vote in votes { vote <= after }
-  require after == proposal.after or any _, vote in votes { vote == after }
-  claim world.permits(Acceptance {
-    entry,
-    ballot: first_ballot,
-    value: :run(Placement { ..proposal, after }),
-  })
+  spec placement = Placement { ..proposal, after }
+  spec asked = Acceptance { entry, ballot: first_ballot, value: :run(placement) }
+  claim every world: World {
+    if world.is_sound()
+        and world.has_proposed(entry, proposal)
+        and world.has_votes(entry, votes)
+        and 2 * votes.size > world.disks.size
+        and after >= proposal.after
+        and (every _, vote in votes { vote <= after })
+        and (after == proposal.after or any _, vote in votes { vote == after }) {
+      world.permits(asked)
+        and if after == proposal.after {
+          world.most(disk => agrees_with(disk, entry, :run(proposal)))
+        }
+    }
+  } by {
+    unfold world.is_sound()
+    unfold world.is_safe(asked)
+    unfold world.is_placed(entry, placement)
+    ids_make_majority(world, votes.keys(), disk => voted_within(disk, entry, after))
+    if after == proposal.after {
+      ids_make_majority(world, votes.keys(), disk => agrees_with(disk, entry, :run(proposal)))
+    }
+  }
+}
 
-  claim if after == proposal.after { world.most(disk => agrees_with(disk, entry, :run(proposal))) }
-
-  placement = Placement { ..proposal, after }
-  unfold world.is_sound()
-  unfold world.is_safe(Acceptance { entry, ballot: first_ballot, value: :run(placement) })
-  unfold world.is_placed(entry, placement)
-  ids_make_majority(world, votes.keys(), disk => voted_within(disk, entry, after))
-  if after == proposal.after {
-    ids_make_majority(world, votes.keys(), disk => agrees_with(disk, entry, :run(proposal)))
+pub proof fn choice_is_permitted(asked: Acceptance, reports: Map<ReplicaId, Report>) {
+  claim every world: World {
+    if world.is_sound() and is_chosen_fairly(world, asked, reports) { world.permits(asked) }
+  } by {
+    choice_is_safe(world, asked, reports)
+    if asked.value is :run(placement) { choice_is_placed(world, asked, reports, placement) }
   }
 }
 
 // A takeover's choice keeps whatever any lower ballot has decided, or still could.
-pub proof fn choice_is_permitted(world: World, asked: Acceptance, reports: Map<ReplicaId, Report>) {
+proof fn choice_is_safe(world: World, asked: Acceptance, reports: Map<ReplicaId, Report>) {
   require world.is_sound() and is_chosen_fairly(world, asked, reports)
-  claim world.permits(asked)
+  claim world.is_safe(asked)
 
   unfold world.is_safe(asked)
   prove every lower: Acceptance {
@@ -66,8 +78,6 @@ pub proof fn choice_is_permitted(world: World, asked: Acceptance, reports: Map<R
       choice_keeps_accepted(world, asked, reports, lower)
     }
   }
-
-  if asked.value is :run(placement) { choice_is_placed(world, asked, reports, placement) }
 }
 
 // The ballot's leader chose this value from true reports by a majority that includes itself.
@@ -248,5 +258,30 @@ proof fn choice_is_placed(
         })
       }
     }
+  }
+}
+
+// A replica that has accepted a ballot has accepted its leader's value, and a majority decides it.
+pub proof fn acceptors_decide(asked: Acceptance, from: ReplicaId, acceptors: Set<ReplicaId>) {
+  claim every world: World {
+    if world.is_sound()
+        and world.is_asked(asked)
+        and world.was_sent(from, :reply(asked.entry, :accepted(asked.ballot))) {
+      world.disks[from].history.has(asked)
+    }
+  } by {
+    unfold world.is_sound()
+    unfold world.backs(from, world.disks[from], :reply(asked.entry, :accepted(asked.ballot)))
+  }
+
+  claim every world: World {
+    if world.is_asked(asked)
+        and 2 * acceptors.size > world.disks.size
+        and every id in acceptors { id < world.disks.size and world.disks[id].history.has(asked) } {
+      world.decides(asked)
+    }
+  } by {
+    unfold world.decides(asked)
+    ids_make_majority(world, acceptors.keys(), disk => disk.history.has(asked))
   }
 }

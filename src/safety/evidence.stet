@@ -121,3 +121,17 @@ pub proof fn sent_commit_is_decided(world: World, from: ReplicaId, entry: EntryI
   unfold world.backs(from, world.disks[from], :commit(entry, value))
   unfold world.decides(Acceptance { entry, ballot: first_ballot, value })
 }
+
+// What a replica has said stays approved through any further change that the world explains.
+pub proof fn approval_survives(id: ReplicaId, earlier: Logs, logs: Logs, out: [Output]) {
+  require logs.extends(earlier)
+  claim every world: World {
+    if world.approves(id, earlier, out) and world.explains(id, logs) and every side: Side {
+      if id == side.replica() { proposes_in_turn(side, earlier, logs) }
+    } {
+      world.approves(id, logs, out)
+    }
+  } by {
+    backing_outlasts_logs(world, id, earlier, logs)
+  }
+}
