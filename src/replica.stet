@@ -1,11 +1,16 @@
 // The rules that each node follows. Every replica votes, keeps both logs and executes them, and the
 // first two also lead.
+part safety/steps
+
 import ./entries { Command, EntryId, ReplicaId, Side, Value }
-import ./leader { Leader }
+import ./leader { Leader, rounds_outlast_world }
 import ./logs { Accepted, Logs, Slot, carries_on }
 import ./merge { Merge }
 import ./messages { Config, Input, Message, Output, Reply, Request }
-import ./safety/world { is_true_reply }
+import ./safety/world {
+  World, approval_survives, backing_outlasts_world, decided_was_proposed, inputs_outlast_world,
+  backing_outlasts_logs, is_true_reply, sent_commit_is_decided, stays_sound,
+}
 import ./takeover { Report }
 
 // A replica that's behind gets at most this many entries of a log for each heartbeat that it sends.
@@ -30,12 +35,36 @@ pub fn Replica.new(id: ReplicaId, config: Config) -> Replica { Replica { id, con
 // Takes one input, and returns what has to be done about it. A replica's messages to itself never
 // reach the network, so it has recorded its own reply before anyone else sees a request.
 pub fn Replica.handle(edit self, input: Input) -> List<Output> {
+  // A sound cluster stays sound, whichever of its messages and timers arrives.
+  claim every world: World {
+    if (old self).is_due(world, input) { @has_moved_on(world, @id, result) }
+  }
+
   var outputs = List<Output>(), inputs = Deque<Input>()
   inputs.push_back(input)
+  proof first_step(self, input)
   while inputs.pop_front() is some(next) {
+    invariant every world: World {
+      if (old self).is_due(world, input) { @is_under_way(world, outputs, inputs.items()) }
+    }
+
+    spec was = self
     var out = List<Output>()
     @react(next, edit out)
+    prove every world: World {
+      if (old self).is_due(world, input) {
+        @is_under_way(world, outputs, inputs.items()) and @is_under_way(world, out, inputs.items())
+      }
+    } by {
+      is_ready(was, world.updated(was.id, was.logs))
+      next_step(was, self, world, outputs, out, inputs.items())
+    }
+
     for output in out {
+      invariant every world: World {
+        if (old self).is_due(world, input) { @is_under_way(world, outputs, inputs.items()) }
+      }
+
       if output is :send(to, message) and to == @id {
         inputs.push_back(:message(@id, message))
       } else {
@@ -48,6 +77,14 @@ pub fn Replica.handle(edit self, input: Input) -> List<Output> {
 }
 
 fn Replica.react(edit self, input: Input, edit out: List<Output>) {
+  claim every world: World {
+    if (old self).behaves(world, old out)
+        and (old self).is_in(world, @id)
+        and world.may_give(@id, input) {
+      @behaves(world, out)
+    }
+  }
+
   match input {
     :start => @start(edit out)
     :command(command) => @on_command(command, edit out)
@@ -69,6 +106,10 @@ fn Replica.react(edit self, input: Input, edit out: List<Output>) {
 
 // Only the logs and the merge are kept from before a crash.
 fn Replica.start(edit self, edit out: List<Output>) {
+  claim every world: World {
+    if (old self).behaves(world, old out) { @behaves(world, out) }
+  }
+
   @heartbeats = 0
   if Side.all.first_where(side => side.replica() == @id) is some(led) {
     @leader = Leader.start(led, @config, @logs, edit out)
@@ -80,6 +121,10 @@ fn Replica.start(edit self, edit out: List<Output>) {
 // Each heartbeat goes to the next replica in turn, since any of them may be the only one that's up
 // and knows of a commit.
 fn Replica.send_heartbeat(edit self, edit out: List<Output>) {
+  claim every world: World {
+    if (old self).behaves(world, old out) { @behaves(world, out) }
+  }
+
   peer = (@id + 1 + @heartbeats % (@config.replicas - 1)) % @config.replicas
   @heartbeats += 1
   for side in Side.all {
@@ -97,7 +142,16 @@ fn Replica.help_catch_up(
   size: Size,
   edit out: List<Output>,
 ) {
+  claim every world: World {
+    if (old self).behaves(world, old out)
+        and (old self).is_in(world, @id)
+        and world.was_sent(peer, :progress(side, next, size)) {
+      @behaves(world, out)
+    }
+  }
+
   @logs.hear_of(side, size)
+  proof approval_survives(@id, old @logs, @logs, out)
   for offset, slot in @logs.of(side)[next..].first_items(catch_up_batch) {
     if slot.committed is some(value) {
       out.push(:send(peer, :commit(EntryId { side, index: next + offset }, value)))
@@ -106,12 +160,26 @@ fn Replica.help_catch_up(
 }
 
 fn Replica.on_command(edit self, command: Command, edit out: List<Output>) {
+  claim every world: World {
+    if (old self).behaves(world, old out) { @behaves(world, out) }
+  }
+
   edit leader = @leader else return
   leader.order(command, edit @logs, edit out)
   if @merge.has_executed(command) { out.push(:answer(command)) }
 }
 
 fn Replica.respond(edit self, entry: EntryId, request: Request) -> Message {
+  claim every world: World {
+    every from: ReplicaId {
+      if world.is_sound()
+          and (old self).is_in(world, @id)
+          and world.was_sent(from, :request(entry, request)) {
+        @behaves(world, []) and world.backs(@id, @logs, result)
+      }
+    }
+  }
+
   // It answers with the commit if it knows of one, and otherwise with what it has just recorded.
   claim if (old @logs).slot(entry).committed is some(value) {
     result == :commit(entry, value) and identical(@logs, old @logs)
@@ -157,8 +225,18 @@ spec fn answers(request: Request, reply: Reply, was: Slot, now: Slot) -> Bool {
 }
 
 fn Replica.on_commit(edit self, entry: EntryId, value: Value, edit out: List<Output>) {
+  claim every world: World {
+    if (old self).behaves(world, old out)
+        and (old self).is_in(world, @id)
+        and world.has_decided(entry, value) {
+      @behaves(world, out)
+    }
+  }
+
   is_news = @logs.slot(entry).committed is none
   @logs.commit(entry, value)
+  proof decided_was_proposed(entry, value)
+  proof approval_survives(@id, old @logs, @logs, out)
   @execute(edit out)
   if is_news and edit @leader is some(leader) {
     leader.on_commit(entry, value, @merge, edit @logs, edit out)
@@ -167,6 +245,10 @@ fn Replica.on_commit(edit self, entry: EntryId, value: Value, edit out: List<Out
 
 // Both leaders answer each command, and its client takes the first answer.
 fn Replica.execute(edit self, edit out: List<Output>) {
+  claim every world: World {
+    if (old self).behaves(world, old out) { @behaves(world, out) }
+  }
+
   already = @merge.order.size
   @merge.advance(@logs)
   if @leader is none { return }

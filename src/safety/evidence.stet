@@ -135,3 +135,26 @@ pub proof fn approval_survives(id: ReplicaId, earlier: Logs, logs: Logs, out: [O
     backing_outlasts_logs(world, id, earlier, logs)
   }
 }
+
+// A replica is only given messages that were sent, and timers that it set.
+pub spec fn World.may_give(self, id: ReplicaId, input: Input) -> Bool {
+  id < @disks.size and match input {
+    :message(from, message) => @was_sent(from, message)
+    :timer(timer) => is_true_timer(id, @disks[id], timer)
+    :start | :command(_) => true
+  }
+}
+
+pub proof fn inputs_outlast_world(world: World, later: World) {
+  require world.precedes(later)
+  claim every id: ReplicaId {
+    every input: Input {
+      if world.may_give(id, input) { later.may_give(id, input) }
+    }
+  } by {
+    if input is :message(from, _) {
+      backing_outlasts_logs(world, from, world.disks[from], later.disks[from])
+      backing_outlasts_world(world, later, from, later.disks[from])
+    }
+  }
+}

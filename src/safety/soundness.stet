@@ -226,3 +226,25 @@ pub proof fn decisions_are_compatible(
     )
   }
 }
+
+// A decided entry and its dependency are among the entries that have been proposed.
+pub proof fn decided_was_proposed(entry: EntryId, value: Value) {
+  claim every world: World {
+    if world.is_sound() and world.has_decided(entry, value) {
+      entry.index < world.length(entry.side)
+        and value.dependency() <= world.length(entry.side.other())
+    }
+  } by {
+    unfold world.is_sound()
+    prove every asked: Acceptance {
+      if world.decides(asked) { world.is_asked(asked) }
+    } by {
+      unfold world.decides(asked)
+    }
+
+    if value is :run(placement) {
+      decided_is_placed(world, entry, placement)
+      unfold world.is_placed(entry, placement)
+    }
+  }
+}

@@ -4,7 +4,7 @@ part ballots, soundness, evidence, choices
 
 import ../entries { Ballot, EntryId, Placement, ReplicaId, Side, Value, first_ballot }
 import ../logs { Acceptance, Accepted, Logs }
-import ../messages { Message, Output, Reply, Request, Timer }
+import ../messages { Input, Message, Output, Reply, Request, Timer }
 import ../takeover { Report, follows_from }
 
 // Each replica's logs, by its id.
