@@ -9,7 +9,7 @@ part safety/rounds
 import ./entries {
   Ballot, Command, EntryId, Placement, ReplicaId, Side, Value, first_ballot, majority_of,
 }
-import ./logs { Acceptance, Logs, Slot }
+import ./logs { Acceptance, Logs, Slot, carries_on }
 import ./merge { Merge }
 import ./messages { Config, Message, Output, Reply, Request, Timer }
 import ./safety/world {
@@ -101,6 +101,7 @@ pub fn Leader.start(side: Side, config: Config, logs: Logs, edit out: List<Outpu
 
 // Puts a client's command in this leader's log, unless it's there already.
 pub fn Leader.order(edit self, command: Command, edit logs: Logs, edit out: List<Output>) {
+  claim only_leads(old logs, logs, old out, out)
   claim every world: World {
     if (old self).behaves(world, old logs, old out) { @behaves(world, logs, out) }
   }
@@ -131,6 +132,7 @@ pub fn Leader.on_reply(
   edit logs: Logs,
   edit out: List<Output>,
 ) {
+  claim only_leads(old logs, logs, old out, out)
   claim every world: World {
     if (old self).behaves(world, old logs, old out)
         and identical(world.leader(@side), old logs)
@@ -185,6 +187,7 @@ pub fn Leader.on_commit(
   edit logs: Logs,
   edit out: List<Output>,
 ) {
+  claim only_leads(old logs, logs, old out, out)
   claim every world: World {
     if (old self).behaves(world, old logs, old out)
         and value.dependency() <= (old logs).of(entry.side.other()).size {
@@ -218,6 +221,7 @@ pub fn Leader.on_timer(
   edit logs: Logs,
   edit out: List<Output>,
 ) {
+  claim only_leads(old logs, logs, old out, out)
   claim every world: World {
     if (old self).behaves(world, old logs, old out)
         and is_true_timer(@side.replica(), old logs, timer) {

@@ -2,7 +2,7 @@
 part one_order
 
 import ./entries { Command, EntryId, Placement, Side, Value }
-import ./logs { Logs, Slot }
+import ./logs { Logs, Slot, carries_on }
 
 // A command that was executed, and the entry that it ran from.
 pub data Execution { command: Command, entry: EntryId, broke_cycle: Bool = false }
@@ -47,6 +47,8 @@ pub fn Merge.advance(edit self, logs: Logs) {
       @follows(finished)
     }
   }
+
+  claim if (old self).keeps_to(logs) { @keeps_to(logs) }
 
   // It stops only where it has to wait for a commit.
   claim @is_blocked(logs)

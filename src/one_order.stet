@@ -28,7 +28,7 @@ spec fn log_leads_to(slots: [Slot], values: [Value]) -> Bool {
   }
 }
 
-spec fn has_run(order: [Execution], command: Command) -> Bool {
+pub spec fn has_run(order: [Execution], command: Command) -> Bool {
   any execution in order { execution.command == command }
 }
 
@@ -76,6 +76,26 @@ pub spec fn Merge.follows(self, finished: Finished) -> Bool {
     and are_spent(finished.copilot, @copilot_done, @order)
 }
 
+// It has executed the start of the one order, however these logs are finished.
+pub spec fn Merge.keeps_to(self, logs: Logs) -> Bool {
+  opaque
+  every finished: Finished {
+    if is_compatible(finished) and leads_to(logs, finished) { @follows(finished) }
+  }
+}
+
+pub proof fn keeps_to_later_logs(merge: Merge, earlier: Logs, later: Logs) {
+  about merge.keeps_to(earlier), merge.keeps_to(later)
+  claim if merge.keeps_to(earlier)
+      and carries_on(earlier.pilot, later.pilot)
+      and carries_on(earlier.copilot, later.copilot) {
+    merge.keeps_to(later)
+  }
+
+  unfold merge.keeps_to(earlier)
+  unfold merge.keeps_to(later)
+}
+
 // Two replicas that follow the same finished logs execute the same commands in the same order.
 pub proof fn replicas_agree(a: Merge, b: Merge, finished: Finished) {
   require a.follows(finished) and b.follows(finished)
@@ -92,4 +112,46 @@ proof fn orders_agree(finished: Finished, a: [Execution], b: [Execution], size: 
 
   // Once the same commands have run, `is_next` allows only one to follow.
   if size > 0 { orders_agree(finished, a, b, size - 1) }
+}
+
+// Every cycle has a copilot entry that depends on a pilot entry, and there the pilot's command
+// always runs first. It doesn't matter how long the cycle is, or when its entries committed.
+pub proof fn pilot_goes_first(merge: Merge, finished: Finished, position: Size, pilot_index: Size) {
+  require merge.follows(finished) and position < merge.order.size
+
+  spec entry = merge.order[position].entry
+  claim if entry.side == :copilot
+      and finished.copilot.get(entry.index) is some(:run(ours))
+      and pilot_index < ours.after
+      and finished.pilot.get(pilot_index) is some(:run(theirs)) {
+    has_run(merge.order[..position], theirs.command)
+  }
+}
+
+// A pilot entry only runs ahead of a copilot entry that it depends on if they're in a cycle: that
+// entry, or one before it that's still to run, depends on the pilot's.
+pub proof fn only_cycles_are_broken(
+  merge: Merge,
+  finished: Finished,
+  position: Size,
+  copilot_index: Size,
+) {
+  require merge.follows(finished) and position < merge.order.size
+
+  spec entry = merge.order[position].entry
+  claim if entry.side == :pilot
+      and finished.copilot.get(copilot_index) is some(:run(theirs))
+      and not has_run(merge.order[..position], theirs.command) {
+    any k, value in finished.copilot { k <= copilot_index and value.dependency() > entry.index }
+  }
+
+  spent_or_has_first(finished.copilot, copilot_index + 1, merge.order[..position])
+}
+
+proof fn spent_or_has_first(values: [Value], count: Int, order: [Execution]) {
+  require count >= 0
+  claim are_spent(values, count, order) or any k in 0..count { is_first(values, k, order) }
+  decreases count
+
+  if count > 0 { spent_or_has_first(values, count - 1, order) }
 }

@@ -5,7 +5,7 @@ part safety/steps
 import ./entries { Command, EntryId, ReplicaId, Side, Value }
 import ./leader { Leader, rounds_outlast_world }
 import ./logs { Accepted, Logs, Slot, carries_on }
-import ./merge { Merge }
+import ./merge { Merge, has_run }
 import ./messages { Config, Input, Message, Output, Reply, Request }
 import ./safety/world {
   World, approval_survives, backing_outlasts_world, decided_was_proposed, inputs_outlast_world,
@@ -29,6 +29,7 @@ pub type Replica {
   claim every method {
     carries_on(old @logs.pilot, @logs.pilot) and carries_on(old @logs.copilot, @logs.copilot)
   }
+  claim @merge.keeps_to(@logs)
 
 pub fn Replica.new(id: ReplicaId, config: Config) -> Replica { Replica { id, config } }
 
@@ -40,6 +41,9 @@ pub fn Replica.handle(edit self, input: Input) -> List<Output> {
     if (old self).is_due(world, input) { @has_moved_on(world, @id, result) }
   }
 
+  // It only answers a command that it has executed.
+  claim are_answers_earned(result, @merge)
+
   var outputs = List<Output>(), inputs = Deque<Input>()
   inputs.push_back(input)
   proof first_step(self, input)
@@ -47,6 +51,8 @@ pub fn Replica.handle(edit self, input: Input) -> List<Output> {
     invariant every world: World {
       if (old self).is_due(world, input) { @is_under_way(world, outputs, inputs.items()) }
     }
+
+    invariant are_answers_earned(outputs, @merge)
 
     spec was = self
     var out = List<Output>()
@@ -61,6 +67,7 @@ pub fn Replica.handle(edit self, input: Input) -> List<Output> {
     }
 
     for output in out {
+      invariant are_answers_earned(outputs, @merge)
       invariant every world: World {
         if (old self).is_due(world, input) { @is_under_way(world, outputs, inputs.items()) }
       }
@@ -76,7 +83,14 @@ pub fn Replica.handle(edit self, input: Input) -> List<Output> {
   outputs
 }
 
+pub spec fn are_answers_earned(out: [Output], merge: Merge) -> Bool {
+  every output in out {
+    if output is :answer(command) { has_run(merge.order, command) }
+  }
+}
+
 fn Replica.react(edit self, input: Input, edit out: List<Output>) {
+  claim if are_answers_earned(old out, old @merge) { are_answers_earned(out, @merge) }
   claim every world: World {
     if (old self).behaves(world, old out)
         and (old self).is_in(world, @id)
@@ -245,6 +259,7 @@ fn Replica.on_commit(edit self, entry: EntryId, value: Value, edit out: List<Out
 
 // Both leaders answer each command, and its client takes the first answer.
 fn Replica.execute(edit self, edit out: List<Output>) {
+  claim if are_answers_earned(old out, old @merge) { are_answers_earned(out, @merge) }
   claim every world: World {
     if (old self).behaves(world, old out) { @behaves(world, out) }
   }

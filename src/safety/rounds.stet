@@ -43,6 +43,13 @@ pub spec fn Leader.behaves(self, world: World, logs: Logs, out: [Output]) -> Boo
   world.approves(@side.replica(), logs, out) and @is_justified(world, @side.replica(), logs)
 }
 
+// In any world, sound or not, it takes nothing back, and leaves answering to its replica.
+pub spec fn only_leads(earlier: Logs, logs: Logs, earlier_out: [Output], out: [Output]) -> Bool {
+  carries_on(earlier.pilot, logs.pilot)
+    and carries_on(earlier.copilot, logs.copilot)
+    and every output in out { output is not :answer(_) or earlier_out.has(output) }
+}
+
 // What a leader has counted stays true as the other replicas move on.
 pub proof fn rounds_outlast_world(
   leader: Leader,
