@@ -85,3 +85,21 @@ proof fn is_ready(replica: Replica, world: World) {
 
   unfold world.is_sound()
 }
+
+pub spec fn Replica.is_new(self, id: ReplicaId, replicas: Int) -> Bool {
+  @id == id
+    and @config.replicas == replicas
+    and @leader is none
+    and @logs.pilot.is_empty()
+    and @logs.copilot.is_empty()
+}
+
+// A replica that does nothing stays in step with a world where others move on.
+pub proof fn stays_in_world(replica: Replica, world: World, later: World, id: ReplicaId) {
+  require replica.is_in(world, id)
+    and world.precedes(later)
+    and identical(later.disks[id], world.disks[id])
+  claim replica.is_in(later, id)
+
+  if replica.leader is some(leader) { rounds_outlast_world(leader, world, later, id, replica.logs) }
+}
