@@ -10,8 +10,13 @@ pub type Agenda<T> {
 
 pub fn Agenda.new<T>() -> Agenda<T> { Agenda {} }
 
+pub spec fn Agenda.events(self) -> [T] { @items.unordered().map(item => item.event) }
+
 pub fn Agenda.add(edit self, wait: Duration, take event: T) {
   require wait >= 0s
+  claim every due in @events() {
+    identical(due, event) or any was in (old self).events() { identical(due, was) }
+  }
 
   @items.push(Item { at: @now + wait, serial: @added, event }, (a, b) => is_sooner(a, b))
   @added += 1
@@ -20,6 +25,14 @@ pub fn Agenda.add(edit self, wait: Duration, take event: T) {
 // Moves the clock to the next event. Events that are due together come in the order they were
 // added.
 pub fn Agenda.next(edit self) -> T? {
+  claim if result is some(due) {
+    any was in (old self).events() { identical(due, was) }
+  }
+
+  claim every due in @events() {
+    any was in (old self).events() { identical(due, was) }
+  }
+
   item = try @items.pop((a, b) => is_sooner(a, b))
   @now = item.at
   item.event

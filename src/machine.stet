@@ -18,7 +18,7 @@ pub type Machine {
   faults: List<Fault> = [],  // those in force, which may overlap
   // What has arrived during a pause, in order. Repeats are left out, or a long pause would fill it
   // with identical heartbeats.
-  waiting: Set<Input> = Set(),
+  pub readonly waiting: Set<Input> = Set(),
 }
 
 pub fn Machine.new(id: ReplicaId, config: Config) -> Machine {

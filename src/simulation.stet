@@ -1,12 +1,18 @@
 // Runs replicas and their clients on a simulated network. A run depends only on its plan.
+part safety/genuine
+
 import random
 import ./agenda { Agenda }
 import ./audit { Record, Violation, audit }
 import ./entries { Command, EntryId, ReplicaId, Side }
 import ./machine { Fault, Machine }
 import ./merge { Execution }
-import ./messages { Input, Timer }
+import ./messages { Input, Output, Timer }
 import ./plan { Plan, random_span }
+import ./replica { Replica }
+import ./safety/any_run { cluster_stays_sound, is_sound, starts_sound, world_of }
+import ./safety/finish { orders_match }
+import ./safety/world { inputs_outlast_world }
 import ./takeover { Choice }
 
 // A command as its client saw it.
@@ -45,6 +51,11 @@ type Simulation {
   takeovers: List<Takeover> = [],
   busy_until: Duration = 0s,  // patience runs from here
 }
+  claim is_sound(replicas_of(@machines))
+  claim every event in @agenda.events() { is_genuine_event(@machines, event) }
+  claim every id, machine in @machines {
+    every input in machine.waiting { is_genuine(@machines, id, input) }
+  }
 
 pub fn run_night(plan: Plan, faults: [Fault] = []) -> Outcome {
   require faults.all(fault => fault.replica < plan.replicas)
@@ -63,6 +74,7 @@ pub fn run_night(plan: Plan, faults: [Fault] = []) -> Outcome {
 
 fn Simulation.new(plan: Plan, faults: [Fault]) -> Simulation {
   machines = List.filled_by(plan.replicas, id => Machine(id, plan.config()))
+  proof starts_sound(replicas_of(machines))
   var night = Simulation { plan, rng: random.new(plan.seed), machines }
   for id in 0..plan.replicas { night.agenda.add(0s, :arrive(id, :start)) }
   for fault in faults + plan.random_faults(edit night.rng) {
@@ -87,6 +99,8 @@ fn Simulation.is_finished(self) -> Bool {
 }
 
 fn Simulation.handle(edit self, event: Event) {
+  proved require is_genuine_event(@machines, event)
+
   match event {
     :submit(command) => @submit(command)
     :answer(command, leader) => @on_answer(command, leader)
@@ -95,14 +109,13 @@ fn Simulation.handle(edit self, event: Event) {
       @run_replica(id, :timer(timer))
     }
     :begin(fault) => @begin(fault)
-    :end(fault) => for input in @machines[fault.replica].end(fault) {
-      @run_replica(fault.replica, input)
-    }
+    :end(fault) => @end(fault)
   }
 }
 
 fn Simulation.begin(edit self, fault: Fault) {
   @machines[fault.replica].begin(fault)
+  proof machines_stay_sound(old @machines, @machines, fault.replica, [])
   @faults.push(fault)
   if fault.length is some(length) {
     @agenda.add(length, :end(fault))
@@ -110,9 +123,24 @@ fn Simulation.begin(edit self, fault: Fault) {
   }
 }
 
+fn Simulation.end(edit self, fault: Fault) {
+  inputs = @machines[fault.replica].end(fault)
+  proof machines_stay_sound(old @machines, @machines, fault.replica, [])
+  for input in inputs {
+    invariant every waited in inputs { is_genuine(@machines, fault.replica, waited) }
+
+    @run_replica(fault.replica, input)
+  }
+}
+
 fn Simulation.run_replica(edit self, id: ReplicaId, input: Input) {
+  proved require is_genuine(@machines, id, input)
+  claim have_moved_on(old @machines, @machines)
+
   executed = @machines[id].replica.merge.order.size
-  for output in @machines[id].receive(input) {
+  outputs = @machines[id].receive(input)
+  proof machines_stay_sound(old @machines, @machines, id, outputs)
+  for output in outputs {
     match output {
       :send(to, message) => @transmit(:arrive(to, :message(id, message)), @lag(id) + @lag(to))
       :answer(command) => @transmit(:answer(command, id), @lag(id))
@@ -127,6 +155,8 @@ fn Simulation.run_replica(edit self, id: ReplicaId, input: Input) {
 
 // Each message takes its own time, so one can overtake another.
 fn Simulation.transmit(edit self, take event: Event, lag: Duration) {
+  proved require is_genuine_event(@machines, event)
+
   if @rng.below(100) < @plan.loss { return }
   @agenda.add(@plan.latency / 2 + random_span(edit @rng, @plan.latency) + lag, event)
 }
@@ -165,6 +195,14 @@ fn Simulation.stay_busy_for(edit self, span: Duration) {
 }
 
 fn Simulation.outcome(self) -> Outcome {
+  // Each replica has executed the start of the order that's reported.
+  claim every machine in @machines {
+    every n, execution in machine.replica.merge.order {
+      result.order.get(n)?.command == execution.command
+    }
+  }
+
+  proof orders_match(replicas_of(@machines))
   records = @machines.map(machine => Record {
     logs: machine.replica.logs,
     order: machine.replica.merge.order,

@@ -40,7 +40,7 @@ pub fn Run.new(config: Config) -> Run {
   Run { replicas }
 }
 
-proof fn starts_sound(replicas: [Replica]) {
+pub proof fn starts_sound(replicas: [Replica]) {
   require replicas.size >= 2 and every id, replica in replicas { replica.is_new(id, replicas.size) }
   claim is_sound(replicas)
 

@@ -1,6 +1,6 @@
 // Joins the two halves of the proof: a sound cluster meets the conditions of one_order.stet.
 import ../entries { EntryId, ReplicaId, Side, Value }
-import ../merge { Finished, is_compatible, leads_to }
+import ../merge { Finished, is_compatible, leads_to, replicas_agree }
 import ../replica { Replica }
 import ./any_run { is_sound, world_of }
 import ./world { World, decided_is_placed, decisions_are_compatible, entry_has_one_value }
@@ -36,6 +36,20 @@ pub proof fn follows_world(replicas: [Replica]) {
     finish_is_compatible(world)
     disk_leads_to_finish(world, id)
     unfold replica.merge.keeps_to(replica.logs)
+  }
+}
+
+pub proof fn orders_match(replicas: [Replica]) {
+  require is_sound(replicas)
+  claim every first in replicas {
+    every second in replicas {
+      every n in 0..min(first.merge.order.size, second.merge.order.size) {
+        first.merge.order[n].command == second.merge.order[n].command
+      }
+    }
+  } by {
+    follows_world(replicas)
+    replicas_agree(first.merge, second.merge, finished_of(world_of(replicas)))
   }
 }
 

@@ -1,10 +1,10 @@
 // The rules that hold in any run, with no further conditions. Start here to see what's proved.
 import ../entries { Ballot, Command, EntryId, Placement, ReplicaId, Value }
 import ../logs { Acceptance }
-import ../merge { has_run, only_cycles_are_broken, pilot_goes_first, replicas_agree }
+import ../merge { has_run, only_cycles_are_broken, pilot_goes_first }
 import ../messages { Request }
 import ./any_run { Deed, Run, world_of }
-import ./finish { final_value, finished_of, follows_world }
+import ./finish { final_value, finished_of, follows_world, orders_match }
 import ./world {
   decided_is_placed, entry_has_one_value, later_ballots_keep_decision, sent_commit_is_decided,
 }
@@ -27,12 +27,7 @@ pub proof fn one_order(run: Run, first: ReplicaId, second: ReplicaId) {
   spec theirs = run.replicas[second].merge.order
   claim every n in 0..min(ours.size, theirs.size) { ours[n].command == theirs[n].command }
 
-  follows_world(run.replicas)
-  replicas_agree(
-    run.replicas[first].merge,
-    run.replicas[second].merge,
-    finished_of(world_of(run.replicas)),
-  )
+  orders_match(run.replicas)
 }
 
 // A commit had a majority, which accepted it under one ballot or agreed to it on the fast path.

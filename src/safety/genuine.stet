@@ -1,0 +1,48 @@
+// Why the rules hold in a simulated night too: it only delivers what a replica has sent or set.
+part of simulation
+
+spec fn replicas_of(machines: [Machine]) -> [Replica] { machines.map(machine => machine.replica) }
+
+spec fn is_genuine(machines: [Machine], id: ReplicaId, input: Input) -> Bool {
+  machines.size >= 2
+    and if id < machines.size { world_of(replicas_of(machines)).may_give(id, input) }
+}
+
+spec fn is_genuine_event(machines: [Machine], event: Event) -> Bool {
+  match event {
+    :arrive(id, input) => is_genuine(machines, id, input)
+    :ring(id, _, timer) => is_genuine(machines, id, :timer(timer))
+    :submit(_) | :answer(_, _) | :begin(_) | :end(_) => true
+  }
+}
+
+// Nothing that was true of the machines has become false.
+spec fn have_moved_on(was: [Machine], now: [Machine]) -> Bool {
+  was.size == now.size and every id: ReplicaId {
+    every input: Input {
+      if is_genuine(was, id, input) { is_genuine(now, id, input) }
+    }
+  }
+}
+
+proof fn machines_stay_sound(was: [Machine], now: [Machine], id: ReplicaId, out: [Output]) {
+  require id < was.size and now.size == was.size <= Size.max_items()
+  require is_sound(replicas_of(was))
+  require every other in 0..was.size {
+    other == id or identical(now[other].replica, was[other].replica)
+  }
+
+  require (identical(now[id].replica, was[id].replica) and out.is_empty())
+    or now[id].replica.has_moved_on(world_of(replicas_of(was)), id, out)
+  claim is_sound(replicas_of(now)) and have_moved_on(was, now)
+  claim every output in out {
+    world_of(replicas_of(now)).backs_output(id, now[id].replica.logs, output)
+  }
+
+  if identical(now[id].replica, was[id].replica) and out.is_empty() {
+    prove identical(replicas_of(now), replicas_of(was))
+  } else {
+    cluster_stays_sound(replicas_of(was), replicas_of(now), id, out)
+    inputs_outlast_world(world_of(replicas_of(was)), world_of(replicas_of(now)))
+  }
+}
