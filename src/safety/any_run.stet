@@ -1,10 +1,11 @@
 // Any run of a cluster, and the rules that hold in all of them. The network may lose, delay, repeat
 // or reorder any message, any timer may fire at any time, and any replica may restart at any time.
 import ../entries { ReplicaId }
+import ../logs { Acceptance }
 import ../merge { has_run }
 import ../messages { Config, Input, Message, Output }
 import ../replica { Replica, stays_in_world }
-import ./world { World, backing_outlasts_logs, backing_outlasts_world }
+import ./world { World, backing_outlasts_logs, backing_outlasts_world, decision_stands }
 
 // Something that a replica has put out.
 pub data Deed { author: ReplicaId, output: Output }
@@ -66,6 +67,14 @@ pub spec fn Run.has_sent(self, from: ReplicaId, message: Message) -> Bool {
 
 pub fn Run.give(edit self, id: ReplicaId, input: Input) {
   proved require @may_give(id, input)
+
+  // Whatever has been decided stays decided.
+  claim every asked: Acceptance {
+    if world_of(old @replicas).decides(asked) { world_of(@replicas).decides(asked) }
+  } by {
+    decision_stands(world_of(old @replicas), world_of(@replicas), asked)
+  }
+
   claim world_of(old @replicas).precedes(world_of(@replicas))
 
   outputs = @replicas[id].handle(input)
