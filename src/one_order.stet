@@ -91,9 +91,6 @@ pub proof fn keeps_to_later_logs(merge: Merge, earlier: Logs, later: Logs) {
       and carries_on(earlier.copilot, later.copilot) {
     merge.keeps_to(later)
   }
-
-  unfold merge.keeps_to(earlier)
-  unfold merge.keeps_to(later)
 }
 
 // Two replicas that follow the same finished logs execute the same commands in the same order.
@@ -144,14 +141,4 @@ pub proof fn only_cycles_are_broken(
       and not has_run(merge.order[..position], theirs.command) {
     any k, value in finished.copilot { k <= copilot_index and value.dependency() > entry.index }
   }
-
-  spent_or_has_first(finished.copilot, copilot_index + 1, merge.order[..position])
-}
-
-proof fn spent_or_has_first(values: [Value], count: Int, order: [Execution]) {
-  require count >= 0
-  claim are_spent(values, count, order) or any k in 0..count { is_first(values, k, order) }
-  decreases count
-
-  if count > 0 { spent_or_has_first(values, count - 1, order) }
 }

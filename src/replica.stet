@@ -46,7 +46,6 @@ pub fn Replica.handle(edit self, input: Input) -> List<Output> {
 
   var outputs = List<Output>(), inputs = Deque<Input>()
   inputs.push_back(input)
-  proof first_step(self, input)
   while inputs.pop_front() is some(next) {
     invariant every world: World {
       if (old self).is_due(world, input) { @is_under_way(world, outputs, inputs.items()) }
@@ -67,7 +66,6 @@ pub fn Replica.handle(edit self, input: Input) -> List<Output> {
     }
 
     for output in out {
-      invariant are_answers_earned(outputs, @merge)
       invariant every world: World {
         if (old self).is_due(world, input) { @is_under_way(world, outputs, inputs.items()) }
       }

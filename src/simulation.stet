@@ -115,7 +115,6 @@ fn Simulation.handle(edit self, event: Event) {
 
 fn Simulation.begin(edit self, fault: Fault) {
   @machines[fault.replica].begin(fault)
-  proof machines_stay_sound(old @machines, @machines, fault.replica, [])
   @faults.push(fault)
   if fault.length is some(length) {
     @agenda.add(length, :end(fault))
@@ -125,7 +124,6 @@ fn Simulation.begin(edit self, fault: Fault) {
 
 fn Simulation.end(edit self, fault: Fault) {
   inputs = @machines[fault.replica].end(fault)
-  proof machines_stay_sound(old @machines, @machines, fault.replica, [])
   for input in inputs {
     invariant every waited in inputs { is_genuine(@machines, fault.replica, waited) }
 

@@ -37,15 +37,12 @@ pub fn Run.new(config: Config) -> Run {
   claim result.replicas.size == config.replicas
 
   replicas = List.filled_by(config.replicas, id => Replica(id, config))
-  proof starts_sound(replicas)
   Run { replicas }
 }
 
 pub proof fn starts_sound(replicas: [Replica]) {
   require replicas.size >= 2 and every id, replica in replicas { replica.is_new(id, replicas.size) }
   claim is_sound(replicas)
-
-  unfold world_of(replicas).is_sound()
 }
 
 // The one thing that a network can't do is make up a message, or a timer.

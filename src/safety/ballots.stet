@@ -95,8 +95,6 @@ pub proof fn permission_stands(world: World, later: World, asked: Acceptance) {
   require world.leads_to(later) and world.permits(asked)
   claim later.permits(asked)
 
-  unfold world.is_safe(asked)
-  unfold later.is_safe(asked)
   prove every lower: Acceptance {
     if later.may_decide(lower) { world.may_decide(lower) }
   } by {
@@ -110,8 +108,6 @@ proof fn chances_only_shrink(world: World, later: World, asked: Acceptance) {
   require world.precedes(later)
   claim if later.may_decide(asked) { world.may_decide(asked) }
 
-  unfold world.may_decide(asked)
-  unfold later.may_decide(asked)
   majority_carries_over(
     later,
     disk => may_accept(disk, asked),
@@ -130,8 +126,6 @@ proof fn placing_stands(world: World, later: World, entry: EntryId, placement: P
   require world.leads_to(later) and world.is_placed(entry, placement)
   claim later.is_placed(entry, placement)
 
-  unfold world.is_placed(entry, placement)
-  unfold later.is_placed(entry, placement)
   majority_carries_over(
     world,
     disk => voted_within(disk, entry, placement.after),

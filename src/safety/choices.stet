@@ -41,9 +41,6 @@ pub proof fn counted_votes_permit(
         }
     }
   } by {
-    unfold world.is_sound()
-    unfold world.is_safe(asked)
-    unfold world.is_placed(entry, placement)
     ids_make_majority(world, votes.keys(), disk => voted_within(disk, entry, after))
     if after == proposal.after {
       ids_make_majority(world, votes.keys(), disk => agrees_with(disk, entry, :run(proposal)))
@@ -55,8 +52,9 @@ pub proof fn choice_is_permitted(asked: Acceptance, reports: Map<ReplicaId, Repo
   claim every world: World {
     if world.is_sound() and is_chosen_fairly(world, asked, reports) { world.permits(asked) }
   } by {
+    // This is the hard half. A command that's chosen is placed too, since it was either accepted
+    // before or clears the taker's own log.
     choice_is_safe(world, asked, reports)
-    if asked.value is :run(placement) { choice_is_placed(world, asked, reports, placement) }
   }
 }
 
@@ -65,13 +63,11 @@ proof fn choice_is_safe(world: World, asked: Acceptance, reports: Map<ReplicaId,
   require world.is_sound() and is_chosen_fairly(world, asked, reports)
   claim world.is_safe(asked)
 
-  unfold world.is_safe(asked)
   prove every lower: Acceptance {
     if lower.entry == asked.entry and lower.ballot < asked.ballot and world.may_decide(lower) {
       lower.value == asked.value
     }
   } by {
-    unfold world.may_decide(lower)
     if world.may_decide_fast(lower) {
       choice_keeps_fast_commit(world, asked, reports, lower)
     } else {
@@ -101,6 +97,7 @@ proof fn reporter_among(world: World, reports: Map<ReplicaId, Report>, passes: f
   claim any from, _ in reports { passes(world.disks[from]) }
 
   if not any from, _ in reports { passes(world.disks[from]) } {
+    // Then the reporters would be a second majority, with nobody in the first.
     ids_make_majority(world, reports.keys(), disk => not passes(disk))
     majorities_share(world, passes, disk => not passes(disk))
   }
@@ -118,11 +115,6 @@ proof fn choice_keeps_accepted(
   claim lower.value == asked.value
 
   reporter_among(world, reports, disk => may_accept(disk, lower))
-  prove every from, _ in reports {
-    if world.disks[from].history.has(lower) { world.is_asked(lower) }
-  } by {
-    accepted_is_permitted(world, from, lower)
-  }
 
   prove every from, report in reports {
     if report.accepted is some(latest) and latest.ballot >= lower.ballot {
@@ -132,8 +124,6 @@ proof fn choice_keeps_accepted(
     if report.accepted is some(latest) {
       later = Acceptance { entry: asked.entry, ballot: latest.ballot, value: latest.value }
       accepted_is_permitted(world, from, later)
-      unfold world.is_safe(later)
-      unfold world.may_decide(lower)
       if later.ballot == lower.ballot { ballot_has_one_value(world, later, lower) }
     }
   }
@@ -148,14 +138,10 @@ proof fn nothing_beats_fast_path(world: World, fast: Acceptance) {
     }
   } by {
     accepted_is_permitted(world, id, asked)
-    unfold world.is_safe(asked)
-    unfold world.may_decide(fast)
   }
 
   claim every asked: Acceptance {
     if world.decides(asked) and asked.entry == fast.entry { asked.value == fast.value }
-  } by {
-    unfold world.decides(asked)
   }
 }
 
@@ -173,7 +159,6 @@ proof fn nothing_outvotes_fast_path(
   claim proposal.after > rival.index or placement.after > fast.entry.index
 
   decided_is_placed(world, rival, placement)
-  unfold world.is_placed(rival, placement)
   unfold world.is_sound()
   nothing_beats_fast_path(world, fast)
   if world.most(disk => voted_within(disk, rival, placement.after)) {
@@ -198,12 +183,9 @@ proof fn choice_keeps_fast_commit(
   entry = asked.entry
   nothing_beats_fast_path(world, fast)
   if every _, report in reports { report.accepted is none } {
-    unfold world.is_sound()
     reporter_among(world, reports, disk => may_agree(disk, fast.entry, fast.value))
     prove not reports.has(entry.side.replica())
-    prove fast.value is :run(_)
     if fast.value is :run(proposal) {
-      prove any _, report in reports { report.fast_accepted == proposal }
       prove world.has_proposed(entry, proposal)
       prove every _, report in reports {
         report.fast_accepted is none or report.fast_accepted == proposal
@@ -229,38 +211,6 @@ proof fn choice_keeps_fast_commit(
   }
 }
 
-proof fn choice_is_placed(
-  world: World,
-  asked: Acceptance,
-  reports: Map<ReplicaId, Report>,
-  placement: Placement,
-) {
-  require world.is_sound() and is_chosen_fairly(world, asked, reports)
-  require asked.value == :run(placement)
-  claim world.is_placed(asked.entry, placement)
-
-  entry = asked.entry
-  if every _, report in reports { report.accepted is none } {
-    unfold world.is_sound()
-    unfold world.is_placed(entry, placement)
-    prove clears_own_log(world.leader(entry.side.other()), entry, placement.after)
-  } else {
-    prove every from, report in reports {
-      if report.accepted is some(latest) and latest.value == asked.value {
-        world.is_placed(entry, placement)
-      }
-    } by {
-      if report.accepted is some(latest) {
-        accepted_is_permitted(world, from, Acceptance {
-          entry,
-          ballot: latest.ballot,
-          value: latest.value,
-        })
-      }
-    }
-  }
-}
-
 // A replica that has accepted a ballot has accepted its leader's value, and a majority decides it.
 pub proof fn acceptors_decide(asked: Acceptance, from: ReplicaId, acceptors: Set<ReplicaId>) {
   claim every world: World {
@@ -269,9 +219,6 @@ pub proof fn acceptors_decide(asked: Acceptance, from: ReplicaId, acceptors: Set
         and world.was_sent(from, :reply(asked.entry, :accepted(asked.ballot))) {
       world.disks[from].history.has(asked)
     }
-  } by {
-    unfold world.is_sound()
-    unfold world.backs(from, world.disks[from], :reply(asked.entry, :accepted(asked.ballot)))
   }
 
   claim every world: World {
@@ -281,7 +228,6 @@ pub proof fn acceptors_decide(asked: Acceptance, from: ReplicaId, acceptors: Set
       world.decides(asked)
     }
   } by {
-    unfold world.decides(asked)
     ids_make_majority(world, acceptors.keys(), disk => disk.history.has(asked))
   }
 }

@@ -83,9 +83,6 @@ pub proof fn backing_outlasts_logs(world: World, id: ReplicaId, earlier: Logs, l
   require logs.extends(earlier)
   claim every message: Message {
     if world.backs(id, earlier, message) { world.backs(id, logs, message) }
-  } by {
-    unfold world.backs(id, earlier, message)
-    unfold world.backs(id, logs, message)
   }
 }
 
@@ -94,8 +91,6 @@ pub proof fn backing_outlasts_world(world: World, later: World, id: ReplicaId, l
   claim every message: Message {
     if world.backs(id, logs, message) { later.backs(id, logs, message) }
   } by {
-    unfold world.backs(id, logs, message)
-    unfold later.backs(id, logs, message)
     if message is :commit(entry, value) {
       prove every asked: Acceptance {
         if world.decides(asked) { later.decides(asked) }
@@ -117,9 +112,6 @@ pub proof fn backing_outlasts_world(world: World, later: World, id: ReplicaId, l
 pub proof fn sent_commit_is_decided(world: World, from: ReplicaId, entry: EntryId, value: Value) {
   require world.was_sent(from, :commit(entry, value))
   claim world.has_decided(entry, value)
-
-  unfold world.backs(from, world.disks[from], :commit(entry, value))
-  unfold world.decides(Acceptance { entry, ballot: first_ballot, value })
 }
 
 // What a replica has said stays approved through any further change that the world explains.
@@ -153,7 +145,6 @@ pub proof fn inputs_outlast_world(world: World, later: World) {
     }
   } by {
     if input is :message(from, _) {
-      backing_outlasts_logs(world, from, world.disks[from], later.disks[from])
       backing_outlasts_world(world, later, from, later.disks[from])
     }
   }

@@ -35,7 +35,6 @@ pub proof fn follows_world(replicas: [Replica]) {
   } by {
     finish_is_compatible(world)
     disk_leads_to_finish(world, id)
-    unfold replica.merge.keeps_to(replica.logs)
   }
 }
 
@@ -59,13 +58,10 @@ proof fn final_value_is_decided(world: World, entry: EntryId) {
   claim every disk in world.disks {
     if disk.slot(entry).committed is some(value) { value == final_value(world, entry) }
   } by {
-    unfold world.is_sound()
     if disk.slot(entry).committed is some(value) {
       entry_has_one_value(world, entry, value, final_value(world, entry))
     }
   }
-
-  unfold world.is_sound()
 }
 
 proof fn finish_is_compatible(world: World) {
@@ -79,6 +75,8 @@ proof fn finish_is_compatible(world: World) {
   } by {
     pilot = EntryId { side: :pilot, index: i }
     copilot = EntryId { side: :copilot, index: k }
+
+    // Both values were decided.
     final_value_is_decided(world, pilot)
     final_value_is_decided(world, copilot)
     if ours is :run(a) and theirs is :run(b) {
@@ -91,7 +89,6 @@ proof fn disk_leads_to_finish(world: World, id: ReplicaId) {
   require world.is_sound() and id < world.disks.size
   claim leads_to(world.disks[id], finished_of(world))
 
-  unfold world.is_sound()
   slots_lead_to_finish(world, id, :pilot)
   slots_lead_to_finish(world, id, :copilot)
 }
@@ -108,10 +105,6 @@ proof fn slots_lead_to_finish(world: World, id: ReplicaId, side: Side) {
     entry = EntryId { side, index }
     unfold world.is_sound()
     final_value_is_decided(world, entry)
-    prove world.disks[id].slot(entry) == slot
-    if final_value(world, entry) is :run(placement) {
-      decided_is_placed(world, entry, placement)
-      unfold world.is_placed(entry, placement)
-    }
+    if final_value(world, entry) is :run(placement) { decided_is_placed(world, entry, placement) }
   }
 }

@@ -39,9 +39,7 @@ proof fn machines_stay_sound(was: [Machine], now: [Machine], id: ReplicaId, out:
     world_of(replicas_of(now)).backs_output(id, now[id].replica.logs, output)
   }
 
-  if identical(now[id].replica, was[id].replica) and out.is_empty() {
-    prove identical(replicas_of(now), replicas_of(was))
-  } else {
+  if now[id].replica.has_moved_on(world_of(replicas_of(was)), id, out) {
     cluster_stays_sound(replicas_of(was), replicas_of(now), id, out)
     inputs_outlast_world(world_of(replicas_of(was)), world_of(replicas_of(now)))
   }

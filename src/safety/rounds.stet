@@ -66,8 +66,4 @@ pub proof fn rounds_outlast_world(
 pub proof fn resuming_never_panics(world: World, entry: EntryId) {
   require world.is_sound() and entry.index < world.length(entry.side)
   claim Round.resumed(world.leader(entry.side).slot(entry)) returns _
-
-  unfold world.is_sound()
-  prove world.explains(entry.side.replica(), world.leader(entry.side))
-  prove world.leader(entry.side).slot(entry).vote is not none
 }

@@ -36,7 +36,6 @@ pub proof fn commit_had_majority(run: Run, entry: EntryId, value: Value) {
   claim world_of(run.replicas).has_decided(entry, value)
 
   world = world_of(run.replicas)
-  unfold world.is_sound()
   prove every id in 0..run.replicas.size {
     if run.has_sent(id, :commit(entry, value)) { world.has_decided(entry, value) }
   } by {
@@ -49,6 +48,7 @@ pub proof fn one_commit(run: Run, entry: EntryId, first: Value, second: Value) {
   require has_committed(run, entry, first) and has_committed(run, entry, second)
   claim first == second
 
+  // Both values were decided.
   commit_had_majority(run, entry, first)
   commit_had_majority(run, entry, second)
   entry_has_one_value(world_of(run.replicas), entry, first, second)
@@ -69,7 +69,6 @@ pub proof fn commits_what_was_proposed(run: Run, entry: EntryId, placement: Plac
 
   commit_had_majority(run, entry, :run(placement))
   decided_is_placed(world_of(run.replicas), entry, placement)
-  unfold world_of(run.replicas).is_placed(entry, placement)
 }
 
 // A ballot has one leader, which makes one proposal and asks for one value, even across restarts.
@@ -87,11 +86,6 @@ pub proof fn one_leader_and_value(
   claim first_from == second_from
   claim if first is :propose(ours) and second is :propose(theirs) { ours == theirs }
   claim if first is :accept(_, ours) and second is :accept(_, theirs) { ours == theirs }
-
-  world = world_of(run.replicas)
-  unfold world.is_sound()
-  prove world.was_sent(first_from, :request(entry, first))
-    and world.was_sent(second_from, :request(entry, second))
 }
 
 // A takeover never changes an entry that may already have committed. Once a majority has decided

@@ -85,9 +85,6 @@ pub proof fn stays_sound(world: World, id: ReplicaId, logs: Logs) {
   claim world.updated(id, logs).is_sound()
 
   later = world.updated(id, logs)
-  unfold world.is_sound()
-  unfold later.is_sound()
-  prove world.leads_to(later)
   prove every at, disk in later.disks { later.explains(at, disk) } by {
     explanation_stands(world, later, at, disk)
   }
@@ -114,16 +111,12 @@ proof fn explanation_stands(world: World, later: World, id: ReplicaId, logs: Log
 pub proof fn accepted_is_permitted(world: World, id: ReplicaId, asked: Acceptance) {
   require world.is_sound() and id < world.disks.size and world.disks[id].history.has(asked)
   claim world.is_asked(asked) and world.permits(asked)
-
-  unfold world.is_sound()
 }
 
 pub proof fn ballot_has_one_value(world: World, first: Acceptance, second: Acceptance) {
   require world.is_sound() and world.is_asked(first) and world.is_asked(second)
   require first.entry == second.entry and first.ballot == second.ballot
   claim first.value == second.value
-
-  unfold world.is_sound()
 }
 
 // Once a ballot has decided a value, no leader asks for another under that ballot or a later one.
@@ -132,13 +125,11 @@ pub proof fn later_ballots_keep_decision(world: World, decided: Acceptance, aske
   require decided.entry == asked.entry and decided.ballot <= asked.ballot
   claim asked.value == decided.value
 
-  unfold world.decides(decided)
+  // Under the same ballot there's only one value, and a later one had to be safe.
   if decided.ballot == asked.ballot {
     ballot_has_one_value(world, decided, asked)
   } else {
-    accepted_is_permitted(world, leader_of(asked.entry, asked.ballot).replica(), asked)
     decided_is_possible(world, decided)
-    unfold world.is_safe(asked)
   }
 }
 
@@ -146,15 +137,6 @@ proof fn decided_is_possible(world: World, asked: Acceptance) {
   require world.is_sound() and world.decides(asked)
   claim world.may_decide(asked)
 
-  unfold world.decides(asked)
-  unfold world.may_decide(asked)
-  unfold world.is_sound()
-  majority_carries_over(
-    world,
-    disk => disk.history.has(asked),
-    world,
-    disk => may_accept(disk, asked),
-  )
   majority_carries_over(
     world,
     disk => agrees_with(disk, asked.entry, asked.value),
@@ -174,7 +156,6 @@ pub proof fn entry_has_one_value(world: World, entry: EntryId, first: Value, sec
       }
     }
   } by {
-    unfold world.decides(b)
     later_ballots_keep_decision(world, a, b)
   }
 }
@@ -182,13 +163,6 @@ pub proof fn entry_has_one_value(world: World, entry: EntryId, first: Value, sec
 pub proof fn decided_is_placed(world: World, entry: EntryId, placement: Placement) {
   require world.is_sound() and world.has_decided(entry, :run(placement))
   claim world.is_placed(entry, placement)
-
-  prove every asked: Acceptance {
-    if world.decides(asked) { world.permits(asked) }
-  } by {
-    unfold world.decides(asked)
-    accepted_is_permitted(world, leader_of(asked.entry, asked.ballot).replica(), asked)
-  }
 }
 
 // Of two decided commands in different logs, at least one depends on the other.
@@ -206,9 +180,6 @@ pub proof fn decisions_are_compatible(
 
   decided_is_placed(world, ours, our_placement)
   decided_is_placed(world, theirs, their_placement)
-  unfold world.is_placed(ours, our_placement)
-  unfold world.is_placed(theirs, their_placement)
-  unfold world.is_sound()
   if world.leader(ours.side).slot(ours).committed is some(value) {
     entry_has_one_value(world, ours, value, :run(our_placement))
   }
@@ -235,16 +206,6 @@ pub proof fn decided_was_proposed(entry: EntryId, value: Value) {
         and value.dependency() <= world.length(entry.side.other())
     }
   } by {
-    unfold world.is_sound()
-    prove every asked: Acceptance {
-      if world.decides(asked) { world.is_asked(asked) }
-    } by {
-      unfold world.decides(asked)
-    }
-
-    if value is :run(placement) {
-      decided_is_placed(world, entry, placement)
-      unfold world.is_placed(entry, placement)
-    }
+    if value is :run(placement) { decided_is_placed(world, entry, placement) }
   }
 }

@@ -50,14 +50,6 @@ spec fn Replica.is_under_way(self, world: World, out: [Output], inputs: [Input])
     and every input in inputs { world.updated(@id, @logs).may_give(@id, input) }
 }
 
-proof fn first_step(replica: Replica, input: Input) {
-  claim every world: World {
-    if replica.is_due(world, input) { replica.is_under_way(world, [], [input]) }
-  } by {
-    prove identical(world.updated(replica.id, replica.logs), world)
-  }
-}
-
 proof fn next_step(
   was: Replica,
   now: Replica,
@@ -82,8 +74,6 @@ proof fn next_step(
 proof fn is_ready(replica: Replica, world: World) {
   require world.is_sound() and replica.is_in(world, replica.id)
   claim replica.behaves(world, [])
-
-  unfold world.is_sound()
 }
 
 pub spec fn Replica.is_new(self, id: ReplicaId, replicas: Int) -> Bool {
@@ -100,6 +90,4 @@ pub proof fn stays_in_world(replica: Replica, world: World, later: World, id: Re
     and world.precedes(later)
     and identical(later.disks[id], world.disks[id])
   claim replica.is_in(later, id)
-
-  if replica.leader is some(leader) { rounds_outlast_world(leader, world, later, id, replica.logs) }
 }

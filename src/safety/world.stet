@@ -58,8 +58,6 @@ pub proof fn decision_stands(world: World, later: World, asked: Acceptance) {
   require world.precedes(later) and world.decides(asked)
   claim later.decides(asked)
 
-  unfold world.decides(asked)
-  unfold later.decides(asked)
   majority_carries_over(
     world,
     disk => disk.history.has(asked),
@@ -77,8 +75,6 @@ pub proof fn decision_stands(world: World, later: World, asked: Acceptance) {
 pub proof fn majorities_share(world: World, first: fn(Logs) -> Bool, second: fn(Logs) -> Bool) {
   require world.most(first) and world.most(second)
   claim any disk in world.disks { first(disk) and second(disk) }
-
-  counts_overlap(world.disks, first, second)
 }
 
 pub proof fn majority_carries_over(
