@@ -4,6 +4,9 @@
 //
 // An owner never outbids a takeover of its entry before a healthy leader would have finished it.
 // Otherwise a faulty owner could keep interrupting the healthy one.
+//
+// The claims about `behaves` say that each method keeps the cluster safe. `world` stands for every
+// replica's logs as they were when the input arrived.
 part safety/rounds
 
 import ./entries {
@@ -13,7 +16,7 @@ import ./logs { Acceptance, Logs, Slot, carries_on }
 import ./merge { Merge }
 import ./messages { Config, Message, Output, Reply, Request, Timer }
 import ./safety/world {
-  World, acceptors_decide, choice_is_permitted, counted_votes_permit, approval_survives,
+  World, acceptors_decide, approval_survives, choice_is_permitted, counted_votes_permit,
   is_true_timer, leader_of,
 }
 import ./takeover { Choice, Reason, Report, choose }

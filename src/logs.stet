@@ -25,6 +25,7 @@ pub type Logs {
   // All that it has ever accepted. A slot only keeps the latest, but the proofs need the others.
   pub readonly history: ProofOnly<SpecSet<Acceptance>> = proof_only(SpecSet<Acceptance>()),
 }
+  // The history and the slots agree, and no accepted ballot is above the promise.
   claim every past: Acceptance {
     if @history.has(past) {
       slot_in(@pilot, @copilot, past.entry).accepted is some(latest)
@@ -38,6 +39,7 @@ pub type Logs {
         and @history.has(Acceptance { entry, ballot: latest.ballot, value: latest.value })
     }
   }
+  // A vote never makes a dependency earlier.
   claim every entry: EntryId {
     if slot_in(@pilot, @copilot, entry).vote is some(vote) { vote.after >= vote.proposal.after }
   }

@@ -8,8 +8,8 @@ import ./logs { Accepted, Logs, Slot, carries_on }
 import ./merge { Merge, has_run }
 import ./messages { Config, Input, Message, Output, Reply, Request }
 import ./safety/world {
-  World, approval_survives, backing_outlasts_world, decided_was_proposed, inputs_outlast_world,
-  backing_outlasts_logs, is_true_reply, sent_commit_is_decided, stays_sound,
+  World, approval_survives, backing_outlasts_logs, backing_outlasts_world, decided_was_proposed,
+  inputs_outlast_world, is_true_reply, stays_sound,
 }
 import ./takeover { Report }
 

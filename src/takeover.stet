@@ -77,7 +77,7 @@ spec fn is_sure_to_follow(own: Slot, entry: EntryId) -> Bool {
 pub fn choose(entry: EntryId, reports: Map<ReplicaId, Report>, own_log: [Slot]) -> Choice? {
   claim if result is some(choice) { follows_from(entry, reports, own_log, choice.value) }
 
-  // It only ever waits for an entry that's unfinished.
+  // It only ever waits for an entry that's unfinished, and only if nothing has been accepted.
   claim if result is none {
     (any own in own_log { own.committed is none })
       and every _, report in reports { report.accepted is none }

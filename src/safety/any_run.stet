@@ -1,5 +1,6 @@
-// Any run of a cluster, and the rules that hold in all of them. The network may lose, delay, repeat
-// or reorder any message, any timer may fire at any time, and any replica may restart at any time.
+// Any run of a cluster. The network may lose, delay, repeat, reorder or misdirect any message, any
+// timer may fire at any time, and any replica may restart between two inputs. The program never
+// builds a Run. It's what the theorems in rules.stet are about.
 import ../entries { ReplicaId }
 import ../logs { Acceptance }
 import ../merge { has_run }

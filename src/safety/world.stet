@@ -3,7 +3,7 @@
 part ballots, soundness, evidence, choices
 
 import ../entries { Ballot, EntryId, Placement, ReplicaId, Side, Value, first_ballot }
-import ../logs { Acceptance, Accepted, Logs }
+import ../logs { Acceptance, Logs }
 import ../messages { Input, Message, Output, Reply, Request, Timer }
 import ../takeover { Report, follows_from }
 
