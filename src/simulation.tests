@@ -62,10 +62,10 @@ test "the outcome has the audit of every replica, and of the answers" {
   night.answered.push(command(1))
   expect night.outcome().violation == :answer_lost
 
-  // The last replica is told of a commit that never happened.
-  night.run_replica(0, :message(1, :commit(p(1), run(1, after: 0))))
-  night.run_replica(2, :message(1, :commit(p(1), run(2, after: 0))))
-  expect night.outcome().violation == :orders_differ
+  // The first and last replicas are told of commits that no leader sent.
+  night.run_replica(0, :message(1, :commit(p(2), run(1, after: 0))))
+  night.run_replica(2, :message(1, :commit(p(2), run(2, after: 0))))
+  expect night.outcome().violation == :entry_changed
 }
 
 type Replicas = Size where 3 <= it <= 6
