@@ -68,6 +68,33 @@ test "the outcome has the audit of every replica, and of the answers" {
   expect night.outcome().violation == :entry_changed
 }
 
+// The bounds below would mean little if the faults had no teeth.
+test "a slow machine delays each message that it sends or receives" {
+  (replica, delay) = each((0, 8ms), (2, 4ms))
+  plan = Plan { clients: 1, commands: 1, latency: 0s, slow_by: 2ms }
+  faults = [Fault { kind: :crash, replica: 1, from: 0s }, Fault { kind: :slow, replica, from: 0s }]
+  expect run_night(plan, faults).longest_delay() == delay
+}
+
+test "a timer that was set before a crash does nothing after it" {
+  (crashes, is_live) = each((0, false), (1, true))
+  var night = Simulation(Plan {}, [])
+  crash = Fault { kind: :crash, replica: 2, from: 0s, length: 1ms }
+  night.begin(crash)
+  night.end(crash)
+  night.agenda = Agenda.new()
+  night.handle(:ring(2, crashes, :heartbeat))
+  expect (night.agenda.next() is not none) == is_live
+}
+
+test "chaos strikes every machine in every way, for up to ten resend periods" {
+  var rng = random.new(1)
+  faults = Plan { replicas: 5, chaos: 300 }.random_faults(edit rng)
+  expect Set.of(faults.map(fault => (fault.replica, fault.kind))).size == 5 * 3
+  lengths = faults.filter_map(fault => fault.length)
+  expect lengths.size == 300 and lengths.max() is some(longest) and 190ms < longest <= 200ms
+}
+
 type Replicas = Size where 3 <= it <= 6
 type Moments = u16 where it <= 50_000
 
