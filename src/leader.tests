@@ -32,3 +32,22 @@ test "a takeover chooses nothing until it has its own leader's report" {
   leader.on_reply(1, p(1), :promised(2, Report {}), edit logs, edit out)
   expect logs.slot(p(1)).accepted == Accepted { ballot: 2, value: :no_op }
 }
+
+test "an owner that's outbid waits longer the higher the ballot, so duels die down" {
+  (ballot, wait) = each((2, 40ms), (6, 120ms))
+  var logs = Logs(), out = List<Output>()
+  var leader = Leader.start(:pilot, config, logs, edit out)
+  leader.order(command(1), edit logs, edit out)
+  leader.on_reply(2, p(1), :refused(ballot), edit logs, edit out)
+  out.clear()
+  leader.on_timer(:retry(p(1), 0), Merge(), edit logs, edit out)
+  expect out == [:set_timer(wait, :retry(p(1), ballot))]
+}
+
+test "an entry that blocks nothing gets the takeover timeout and four resend periods" {
+  var logs = Logs(), out = List<Output>()
+  var leader = Leader.start(:copilot, config, logs, edit out)
+  logs.hear_of(:pilot, 2)
+  for _ in 0..2 { leader.on_timer(:heartbeat, Merge(), edit logs, edit out) }
+  expect out == [:set_timer(90ms, :abandoned(0, 2))]
+}

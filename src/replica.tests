@@ -1,5 +1,5 @@
 import ./cluster { Cluster, copilot, pilot }
-import ./samples { c, command, p, run }
+import ./samples { c, command, p, placed, run }
 
 test "a proposal that a majority agrees with commits in one round trip" {
   var cluster = Cluster(3)
@@ -279,4 +279,27 @@ test "replies to a leader's earlier ballot don't count toward its later one" {
   expect cluster.committed(pilot, p(1)) is none
   cluster.give(pilot, :message(2, :reply(p(1), :accepted(5))))
   expect cluster.committed(pilot, p(1)) == :no_op
+}
+
+test "a late proposal of a command that has run frees what waited for its entry" {
+  var cluster = Cluster(3)
+  cluster.give(2, :message(copilot, :commit(c(1), run(1, after: 0))))
+  cluster.give(2, :message(copilot, :commit(c(2), run(2, after: 1))))
+  expect cluster.order(2) == [1]
+  cluster.give(2, :message(pilot, :request(p(1), :propose(placed(1, after: 0)))))
+  expect cluster.order(2) == [1, 2]
+}
+
+test "a blocked leader doesn't take over an entry whose command has run" {
+  var cluster = Cluster(3)
+  cluster.submit(copilot, 1)
+  cluster.settle([copilot, 2])
+  for number in [3, 1] { cluster.submit(pilot, number) }
+  cluster.deliver(pilot, copilot)
+  cluster.submit(copilot, 2)
+  cluster.settle([copilot, 2])
+  cluster.time_out(copilot)
+  cluster.settle([copilot, 2])
+  expect cluster.takeovers.map(((entry, _)) => entry) == [p(1)]
+  expect cluster.order(copilot).last() == 2
 }
