@@ -62,7 +62,8 @@ any lengths. It's the takeover timeout of 10ms, and ten messages of at most 1.5m
 observer, four to commit, four to take over and one back.
 
 The program exits with 0 if the night finished, 1 if it stalled, 2 for a wrong option and 3 if the
-replicas broke a rule. A million commands on three replicas take about 9 seconds and 1 GB.
+audit at its end found a broken rule. A million commands on three replicas take about 9 seconds
+and 1 GB.
 
 ## The code
 
@@ -70,30 +71,57 @@ A node is a value that takes a message or a timer and returns what to send. Star
 src/replica.stet, which uses logs.stet to vote, merge.stet to execute, and leader.stet and
 takeover.stet to lead. simulation.stet and machine.stet are the network and its faults.
 
+src/safety/ has the proof for a whole cluster. rules.stet states the theorems, and any_run.stet says
+what a run is. world.stet defines when an entry is decided, and soundness.stet has the invariant.
+Each method of a leader or a replica claims to keep that invariant.
+
 ## What's proved
 
-- A replica never executes a command twice.
-- Two replicas execute the same order, whatever each has seen so far, provided that every entry
-  commits one value, which is its proposed command or a no-op, and that of any two commands in
-  different logs, one depends on the other. A merge stops only where it has to wait for a commit.
-- If the next entries of the two logs depend on each other, the pilot's is executed first.
-- A replica never takes back what it executed, voted, promised or committed, even in a restart. Its
-  logs refuse any ballot below its promise.
-- If two entries each take the latest dependency that a majority voted for, one depends on the other.
-- The value that a takeover chooses is the one that a majority accepted, or that committed on the
-  fast path, provided that no earlier takeover changed it and nothing incompatible has committed.
-  In the second case it may first wait, but only while one of its leader's own entries is unfinished.
+These hold for the code that the program runs, in every run of a cluster of any size. The network
+may lose, delay, repeat and reorder messages, timers may fire at any time, and any replica may
+restart any number of times.
+
+- **Every replica executes commands in the same order, and none twice.** A command only runs from an
+  entry that has committed it.
+- **The pilot wins every cycle, of any length.** A copilot entry never runs before the commands of
+  the pilot entries that it depends on. A pilot entry only runs ahead of a copilot entry if that
+  one, or an earlier one in its log, depends on it.
+- **A takeover never changes an entry that may have committed.** An entry is decided once a majority
+  has accepted a value under one ballot, or its owner has counted a majority on the fast path. From
+  then on, even if nobody else knows, later ballots only ask for that value and no other commits.
+- Every commit had such a majority. An entry commits one value, which is the command that its owner
+  proposed or a no-op.
+- A ballot has one leader, which makes one proposal and asks for one value, even after a restart.
+  Rebuilding its rounds after a restart can't panic.
+- A replica's reply says what it has just recorded. Unless it answers with a commit, it refuses a
+  request exactly when the ballot is below its promise. It never takes back what it executed, voted,
+  promised or committed.
+- A command is only answered by a replica that has executed it, so no replica can get past its place
+  in the order without executing it.
+- A merge stops only where it has to wait for a commit. A takeover that has a majority's reports
+  only has to put off its choice while one of its leader's own entries is unfinished.
+
+The simulator is proved to keep the same invariant, and every replica in a night has executed the
+start of the order that's passed to the report. If the report can be printed, the exit code is 3
+exactly when the audit found a broken rule.
+
+**Where the proofs stop.** They take it that no message or timer is made up or altered, that a
+replica handles each input whole before it can crash, and that its logs and its order survive the
+crash. They say that nothing wrong happens, and not that anything happens: replicas that sent
+nothing would pass. Apart from the one above, they don't rule out a panic.
 
 ## What's only tested or checked
 
-Those proofs are single steps. That the leaders' messages meet their conditions throughout a run,
-so that the whole cluster keeps one order and no takeover changes a commit, is only tested. The
-tests run 3 to 7 replicas under random schedules that lose, repeat and reorder messages, fire timers
-early and restart replicas. It's also only tested that every command is executed in the end, that
-the 25ms bound holds, on random runs of up to 40 faults on one machine, and that the simulator and
-its report are right.
+- That every command is executed in the end, by every replica that stays up, and that one leader
+  with a majority can finish. The tests run 3 to 7 replicas under random schedules that lose, repeat
+  and reorder messages, fire timers early and restart any replica.
+- The 25ms bound. It's tested on random runs of up to 40 faults on one machine, with 3 to 25
+  replicas and up to 100 observers, fewer in the larger clusters. Fixed nights try 2,000 reboots, 51
+  replicas and 1,000 observers.
+- That the faults do what the table says, and that the audit and the report are right.
 
-At the end of every run, the program checks that the replicas agree on the order and on each
-committed entry, that no command ran twice, that no copilot entry ran before a pilot entry that it
-depends on, and that every answered command ran. A replica that's told of two different commits for
-one entry stops the program.
+At the end of every night, the audit checks the replicas again, without relying on the proofs: that
+they agree on the order and on each committed entry, that no command ran twice or from an entry that
+hadn't committed it, that no replica ran a copilot entry before a pilot entry that it depends on, and
+that every answered command ran. A replica that's told of two different commits for one entry would
+stop the program with a panic, and exit code 101.
