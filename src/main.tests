@@ -100,6 +100,18 @@ test "a leader that restarts while the other is down for good finishes the night
   })
 }
 
+test "a machine that's slower than the patience doesn't stall the night" with scenarios {
+  (arguments, executed) = each(
+    ("--slow pilot@0s --slow-by 100s", "pilot 0, copilot 12, follower1 12"),
+    ("--slow follower1@0s --commands 2 --patience 40ms", "pilot 2, copilot 2, follower1 0"),
+  )
+  with_tool(() => {
+    result = run_command("--summary {arguments}")
+    expect result.exit_code == 0 and result.stdout.contains("Finished at")
+    expect result.stdout.contains("executed   {executed}\n")
+  })
+}
+
 test "a night without faults has this exact report" with scenarios {
   with_tool(() => {
     result = run_command("--commands 6")
