@@ -160,6 +160,29 @@ test "no one machine holds a command up for longer by failing many times, in man
   }
 }
 
+// However a machine ends up, it doesn't matter that it would take longer than anyone will wait.
+test "no one machine stalls the night, however slow it is and however short the patience" (
+  seed: u64,
+  replicas: Replicas,
+  last_kind: FaultKind,
+) {
+  set_time_limit(120s)
+  var rng = random.new(seed)
+  for victim in [0, 1, 2] {
+    plan = Plan {
+      ..varied_plan(replicas, edit rng),
+      slow_by: random_span(edit rng, [100ms, 1s, 1000h][rng.below(3)]),
+      patience: 50ms + random_span(edit rng, 500ms),
+    }
+
+    last = Fault { kind: last_kind, replica: victim, from: random_span(edit rng, 100ms) }
+    outcome = run_night(plan, troubles(victim, edit rng) + [last])
+    expect not outcome.is_stalled and outcome.violation is none
+    expect outcome.longest_delay() <= 25ms
+    for id, count in outcome.executed { expect id == victim or count == plan.commands }
+  }
+}
+
 type ManyReplicas = Size where 3 <= it <= 25
 
 // A night's work grows with replicas times observers, so the small clusters get the largest crowds.
