@@ -1,9 +1,7 @@
 # Notes
 
 ## Open questions about the spec
-- **Should a night stall when only a slow machine is behind?** A night waits for a slow machine to
-  execute every command. If that takes longer than `--patience`, as with `--slow pilot@0s --slow-by
-  100s`, it ends as stalled, although every command was answered within the bound.
+None.
 
 ## Rules that must always hold
 1. Every replica executes commands in the same order.
@@ -44,4 +42,6 @@
 - A night finishes when every command has been answered, and executed by every replica that isn't
   paused or down for good. Faults that haven't begun by then don't happen, and aren't listed.
 - A night stalls after `--patience` with nothing executed, no client between commands and no fault
-  due to end.
+  due to end. But if only slow machines are behind by then, it finishes without them, provided that
+  every command was answered and a machine that's still up has executed them all. The summary shows
+  how far each one got.

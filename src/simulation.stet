@@ -93,9 +93,19 @@ fn Simulation.deadline(self) -> Duration { @busy_until + @plan.patience }
 // Every command has been answered, and executed on every machine that isn't lost for good.
 fn Simulation.is_finished(self) -> Bool {
   @answered.size == @plan.commands
-    and @machines.all(
-      machine => machine.is_lost() or machine.replica.merge.order.size >= @plan.commands
-    )
+    and @machines.all(machine => machine.is_lost() or @is_done(machine))
+}
+
+// A night can also finish without its slow machines, once its patience has run out. They would
+// catch up in the end, as long as there's a machine to catch up from.
+fn Simulation.only_slow_are_behind(self) -> Bool {
+  @answered.size == @plan.commands
+    and @machines.all(machine => machine.is_lost() or @is_done(machine) or machine.suffers(:slow))
+    and @machines.any(machine => not machine.is_lost() and @is_done(machine))
+}
+
+fn Simulation.is_done(self, machine: Machine) -> Bool {
+  machine.replica.merge.order.size >= @plan.commands
 }
 
 fn Simulation.handle(edit self, event: Event) {
@@ -209,7 +219,7 @@ fn Simulation.outcome(self) -> Outcome {
   furthest = records.max_by(record => record.order.size) else panic("a cluster has replicas")
   Outcome {
     ended: min(@agenda.now, @deadline()),
-    is_stalled: not @is_finished(),
+    is_stalled: not (@is_finished() or @only_slow_are_behind()),
     order: copy furthest.order,
     executed: records.map(record => record.order.size),
     trips: @trips,

@@ -6,11 +6,17 @@ fn Outcome.longest_delay(self) -> Duration {
   @trips.values().filter_map(trip => trip.answer?.delay).max() else 0s
 }
 
-// Every command ran, and none ran before one that had been answered by the time it was sent.
+// Every command ran on every machine that isn't lost for good, and none ran before one that had
+// been answered by the time it was sent.
 fn expect_complete(plan: Plan, outcome: Outcome) {
   expect outcome.violation is none
   expect not outcome.is_stalled
   expect outcome.order.size == plan.commands and outcome.trips.size == plan.commands
+  lost = outcome.faults.filter(fault => fault.kind != :slow and fault.length is none)
+  for id, count in outcome.executed {
+    expect count == plan.commands or lost.any(fault => fault.replica == id)
+  }
+
   var latest_sent = 0s
   for execution in outcome.order {
     trip = outcome.trips[execution.command]
@@ -248,4 +254,13 @@ test "the night stalls without a leader or without a majority, and goes on when 
   outcome = run_night(plan, lost)
   expect outcome.is_stalled and outcome.violation is none
   expect_complete(plan, run_night(plan, lost.map(fault => Fault { ..fault, length: 3s })))
+}
+
+test "a slow machine doesn't excuse a night whose commands are unanswered, or left on no machine" {
+  plan = Plan { clients: 1, commands: 1, gap: 0s, slow_by: 1h, patience: 1s }
+  slow = Fault { kind: :slow, replica: 2, from: 0s }
+  (from, executed) = each((0s, [0, 0, 0]), (100ms, [1, 1, 0]))
+  lost = Side.all.map(side => Fault { kind: :crash, replica: side.replica(), from })
+  outcome = run_night(plan, lost + [slow])
+  expect outcome.is_stalled and outcome.executed == executed
 }
