@@ -112,6 +112,14 @@ test "a machine that's slower than the patience doesn't stall the night" with sc
   })
 }
 
+test "leaders that can only reach a majority slowly still finish the night" with scenarios {
+  arguments = each("--slow pilot@0s --crash follower1@0s", "--slow pilot@0s --slow follower1@0s")
+  with_tool(() => {
+    result = run_command("--summary --slow-by 1s {arguments}")
+    expect result.exit_code == 0 and result.stdout.contains("answered   12 of 12")
+  })
+}
+
 test "a night without faults has this exact report" with scenarios {
   with_tool(() => {
     result = run_command("--commands 6")
