@@ -264,3 +264,33 @@ test "a slow machine doesn't excuse a night whose commands are unanswered, or le
   outcome = run_night(plan, lost + [slow])
   expect outcome.is_stalled and outcome.executed == executed
 }
+
+// A command needs up to ten messages, and each may be slowed at both ends. The bound leaves five
+// times that for the leaders to stop interrupting each other.
+test "with a majority up, delays keep in proportion to the slowness, whoever is slow" (
+  seed: u64,
+  replicas: Replicas,
+) {
+  set_time_limit(120s)
+  var rng = random.new(seed)
+  slow_by = 500ms + random_span(edit rng, 1s)
+  plan = Plan { ..varied_plan(replicas, edit rng), commands: 4, slow_by, patience: 100 * slow_by }
+  everyone: List<ReplicaId> = List.filled_by(replicas, id => id)
+  down = rng.sample(everyone[2..], rng.between(0, (replicas - 1) / 2))
+  faults = everyone.filter(id => down.has(id) or rng.chance(0.5)).map(replica => Fault {
+    kind: if down.has(replica) { :crash } else { :slow },
+    replica,
+    from: random_span(edit rng, 20ms),
+  })
+
+  outcome = run_night(plan, faults)
+  expect_complete(plan, outcome)
+  expect outcome.longest_delay() <= 100 * slow_by
+}
+
+test "leaders that vie through a long outage don't wait long for each other afterward" {
+  (lost, from) = (each(0..2), each(5ms, 8ms, 12ms))
+  plan = Plan { replicas: 5, patience: 5s }
+  outage = [2, 3, 4].map(replica => Fault { kind: :crash, replica, from, length: 1m })
+  expect_complete(plan, run_night(plan, outage + [Fault { kind: :crash, replica: lost, from: 1m }]))
+}
