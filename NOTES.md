@@ -36,6 +36,9 @@ None.
   isn't a takeover.
 - A leader "takes back" its own entry only if a takeover of it began and wasn't finished. It first
   waits at least a resend period, even after a restart. The report counts these as takeovers.
+- A leader that's outbid for an entry gives the other one resend period for each ballot so far, and
+  no less than last time. If a majority has replied to it meanwhile, it gives at least four times as
+  long as last time. So with several slow machines, a command can take some 50 times `--slow-by`.
 - A takeover is reported when its leader commits the entry. One that finds it committed isn't.
 - A leader whose entry became a no-op proposes the command again, unless it has been executed.
 - Each client has one command under way at a time, and the commands are dealt out to them in turn.

@@ -34,6 +34,25 @@ data Round {
   phase: Phase,
   reason: Reason? = none,  // why a takeover chose its value
   backoff: Size = 1,       // how many resend periods to wait for replies
+  duel: Duel = Duel {},
+}
+
+// What a leader remembers from one ballot to the next, while the other leader keeps outbidding it.
+data Duel {
+  yielded: Duration = 0s,         // how long it last gave the other leader to finish
+  heard: Set<ReplicaId> = Set(),  // who has replied since then, under whichever ballot
+}
+
+// This reaches a round trip of seconds within a few ballots, each of which costs a round trip.
+const duel_growth = 4
+
+// The wait grows with the ballot, so two leaders can't keep interrupting each other. If a majority
+// has replied and the entry is still unfinished, the leaders are too hasty for the network, and the
+// wait is multiplied. It isn't while no majority is up, or a long outage would leave a leader
+// waiting as long again for a rival that may be gone.
+fn Duel.outbid(self, ballot: Ballot, config: Config) -> Duel {
+  growth = if @heard.size >= majority_of(config.replicas) { duel_growth } else { 1 }
+  Duel { yielded: max(config.resend_after * ballot, @yielded * growth) }
 }
 
 // Without backoff, a very slow leader buries itself in repeats of requests that are still on their
@@ -145,6 +164,7 @@ pub fn Leader.on_reply(
   }
 
   edit round = @rounds.get(entry) else return
+  if round.ballot > first_ballot { round.duel.heard.add(from) }
 
   // An owner that has promised a takeover must not commit on the fast path afterward.
   if logs.slot(entry).promised > round.ballot { return }
@@ -290,9 +310,9 @@ fn Leader.retry(edit self, entry: EntryId, edit logs: Logs, edit out: List<Outpu
   round = @rounds[entry]
   promised = logs.slot(entry).promised
   if promised > round.ballot {
-    // The wait grows with the ballot, so two leaders can't keep interrupting each other.
-    @rounds[entry] = Round { ballot: promised, phase: :yielding }
-    out.push(:set_timer(@config.resend_after * promised, :retry(entry, promised)))
+    duel = round.duel.outbid(promised, @config)
+    out.push(:set_timer(duel.yielded, :retry(entry, promised)))
+    @rounds[entry] = Round { ballot: promised, phase: :yielding, duel }
   } else if round.phase is :yielding {
     @take_over(entry, edit logs, edit out)
   } else {
@@ -312,7 +332,8 @@ fn Leader.take_over(edit self, entry: EntryId, edit logs: Logs, edit out: List<O
   ballot = @side.ballot_above(logs.slot(entry).promised)
   _ = logs.promise(entry, ballot)
   proof approval_survives(@side.replica(), old logs, logs, out)
-  @pursue(entry, Round { ballot, phase: :preparing(Map()) }, edit out)
+  duel = @rounds.get(entry)?.duel else Duel {}
+  @pursue(entry, Round { ballot, phase: :preparing(Map()), duel }, edit out)
 }
 
 // Sends a round's request, and sets the timer that will send it again.

@@ -44,6 +44,25 @@ test "an owner that's outbid waits longer the higher the ballot, so duels die do
   expect out == [:set_timer(wait, :retry(p(1), ballot))]
 }
 
+test "a leader that's outbid again waits four times as long, if a majority had replied to it" {
+  (heard, wait): (List<ReplicaId>, Duration) = each(([0, 2], 160ms), ([0, 0], 80ms))
+  var logs = Logs(), out = List<Output>()
+  var leader = Leader.start(:pilot, config, logs, edit out)
+  leader.order(command(1), edit logs, edit out)
+  leader.on_reply(2, p(1), :refused(2), edit logs, edit out)
+  for ballot in [0, 2] {
+    leader.on_timer(:retry(p(1), ballot), Merge(), edit logs, edit out)
+  }
+
+  for from in heard {
+    leader.on_reply(from, p(1), :refused(4), edit logs, edit out)
+  }
+
+  out.clear()
+  leader.on_timer(:retry(p(1), 3), Merge(), edit logs, edit out)
+  expect out == [:set_timer(wait, :retry(p(1), 4))]
+}
+
 test "an entry that blocks nothing gets the takeover timeout and four resend periods" {
   var logs = Logs(), out = List<Output>()
   var leader = Leader.start(:copilot, config, logs, edit out)
