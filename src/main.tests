@@ -120,6 +120,16 @@ test "leaders that can only reach a majority slowly still finish the night" with
   })
 }
 
+test "healthy leaders finish the night although their followers are slow" with scenarios {
+  followers = each("--replicas 4", "--replicas 5 --slow follower3@0s")
+  with_tool(() => {
+    result =
+      run_command("--summary --slow-by 60ms --slow follower1@0s --slow follower2@0s {followers}")
+    expect result.exit_code == 0 and result.stdout.contains("answered   12 of 12")
+    expect result.stdout.contains(" kept, 0 no-op)")
+  })
+}
+
 test "a night without faults has this exact report" with scenarios {
   with_tool(() => {
     result = run_command("--commands 6")
