@@ -12,6 +12,8 @@ None.
 6. One faulty machine never stalls the night, however often and in whatever ways it fails.
    README.md gives the bound on the delay.
 7. A leader that restarts while the other is down for good still finishes the night.
+8. With a leader and a majority up, the leaders never keep each other from finishing, however many
+   machines are slow.
 
 ## Other rules
 - The two leaders are fixed, with no view change. One leader and a majority of the replicas are
@@ -31,14 +33,16 @@ None.
 - The resend period is ten times `--latency`, and at least 20ms. Clients resend and replicas send a
   heartbeat once in each. A leader's wait between resends doubles, up to 16 periods.
 - An unfinished entry that blocks nothing is also taken over, after `--takeover-after` and four or
-  five resend periods. So a leader that stays very slow has most of its entries taken over.
+  five resend periods. So a leader that stays very slow has most of its entries taken over. The
+  wait starts again if one of the waiting leader's own entries is overdue by then, which means that
+  it's unfinished after a resend or the start of a takeover.
 - A leader that restarts carries on with its own unfinished entries, from what's on its disk. That
   isn't a takeover.
 - A leader "takes back" its own entry only if a takeover of it began and wasn't finished. It first
   waits at least a resend period, even after a restart. The report counts these as takeovers.
 - A leader that's outbid for an entry gives the other one resend period for each ballot so far, and
   no less than last time. If a majority has replied to it meanwhile, it gives at least four times as
-  long as last time. So with several slow machines, a command can take some 50 times `--slow-by`.
+  long as last time. So with several slow machines, a command can take some 40 times `--slow-by`.
 - A takeover is reported when its leader commits the entry. One that finds it committed isn't.
 - A leader whose entry became a no-op proposes the command again, unless it has been executed.
 - Each client has one command under way at a time, and the commands are dealt out to them in turn.

@@ -68,6 +68,9 @@ fn Round.request(self) -> Request? {
   }
 }
 
+// It has been sent again, or a takeover has begun.
+fn Round.is_overdue(self) -> Bool { @backoff > 1 or @ballot > first_ballot }
+
 // Rebuilds a leader's round for one of its own entries after a crash. It records each request
 // before anyone else sees it, so the slot has all that it ever asked for under the first ballot.
 fn Round.resumed(slot: Slot) -> Round {
@@ -259,7 +262,11 @@ pub fn Leader.on_timer(
         @take_over(entry, edit logs, edit out)
       }
     }
-    :abandoned(from, to) => @take_over_unfinished(from, to, edit logs, edit out)
+    :abandoned(from, to) => if @is_behind() {
+      @watched = min(@watched, from)  // The next heartbeat starts their wait again.
+    } else {
+      @take_over_unfinished(from, to, edit logs, edit out)
+    }
     :heartbeat => @watch_other_log(logs, edit out)
     :retry(entry, ballot) => if @rounds.get(entry)?.ballot == ballot {
       @retry(entry, edit logs, edit out)
@@ -279,6 +286,12 @@ fn Leader.watch_other_log(edit self, logs: Logs, edit out: List<Output>) {
   wait = @config.takeover_after + @config.resend_after * abandoned_after_resends
   out.push(:set_timer(wait, :abandoned(@watched, size)))
   @watched = size
+}
+
+// While one of its own entries is overdue, a leader can't tell an abandoned entry from one that's
+// held up as its own is. If each took the other's over, they could make no-ops of them for ever.
+fn Leader.is_behind(self) -> Bool {
+  @rounds.any((entry, round) => entry.side == @side and round.is_overdue())
 }
 
 fn Leader.take_over_unfinished(

@@ -1,6 +1,6 @@
 // A leader by itself, whose messages to its own replica never arrive.
 import ./logs { Accepted }
-import ./samples { command, p, placed, run }
+import ./samples { c, command, p, placed, run }
 
 const config = Config { replicas: 3, takeover_after: 10ms, resend_after: 20ms }
 
@@ -69,4 +69,24 @@ test "an entry that blocks nothing gets the takeover timeout and four resend per
   logs.hear_of(:pilot, 2)
   for _ in 0..2 { leader.on_timer(:heartbeat, Merge(), edit logs, edit out) }
   expect out == [:set_timer(90ms, :abandoned(0, 2))]
+}
+
+test "a leader whose own entry is overdue takes nothing over as abandoned, and then waits again" {
+  var logs = Logs(), out = List<Output>()
+  var leader = Leader.start(:copilot, config, logs, edit out)
+  logs.hear_of(:pilot, 1)
+  leader.order(command(1), edit logs, edit out)
+  for timer in [Timer.heartbeat, :retry(c(1), 0)] {
+    leader.on_timer(timer, Merge(), edit logs, edit out)
+  }
+
+  out.clear()
+  for timer in [Timer.abandoned(0, 1), :heartbeat] {
+    leader.on_timer(timer, Merge(), edit logs, edit out)
+  }
+
+  expect out == [:set_timer(90ms, :abandoned(0, 1))]
+  leader.on_commit(c(1), run(1, after: 1), Merge(), edit logs, edit out)
+  leader.on_timer(:abandoned(0, 1), Merge(), edit logs, edit out)
+  expect out.has(:send(2, :request(p(1), :prepare(2))))
 }
