@@ -8,8 +8,10 @@ began=$(date +%s)
 "$PROGRAM" $night > quiet
 limit=$((4 * ($(date +%s) - began + 1)))
 
-finishes_in_time() {
-  timeout $limit "$PROGRAM" $night "$@" > report || { echo "not done in ${limit}s: $*"; exit 1; }
-}
-
-finishes_in_time --pause pilot@1s+100s --crash follower1@1s+99s
+for leader in '--pause pilot' '--pause copilot' '--crash pilot'; do
+  for follower in '--crash follower1' '--pause follower1'; do
+    faults="$leader@1s+100s $follower@1s+99s"
+    timeout $limit "$PROGRAM" $night $faults > report ||
+      { echo "not finished in ${limit}s: $faults"; exit 1; }
+  done
+done
