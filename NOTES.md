@@ -24,6 +24,8 @@ None.
 - The fast path takes a simple majority. That's the paper's quorum for 3 and 5 replicas, and is
   smaller from 7 up. It's safe because only the two leaders take entries over, and each knows its
   own log, so it would have to grow with view changes.
+- A replica doesn't agree to a proposal on the fast path if it knows of more than 1,024 entries of
+  the other log beyond those that the proposal depends on.
 - A replica that restarts still has its logs, its promises and its record of what it executed. It
   loses its timers, the rounds that it was leading and every message that reached it while it was
   down.

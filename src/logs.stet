@@ -119,8 +119,8 @@ pub fn Logs.hear_of(edit self, side: Side, size: Size) {
 }
 
 // Votes on an owner's proposal. The vote is for the proposed dependency if that's compatible with
-// every earlier vote, and otherwise for the latest entry of the other log. There's no vote once a
-// takeover has begun.
+// every earlier vote and isn't far behind, and otherwise for the latest entry of the other log.
+// There's no vote once a takeover has begun.
 pub fn Logs.vote(edit self, entry: EntryId, proposal: Placement) -> Vote? {
   claim (result is none) == ((old self).slot(entry).promised > first_ballot)
   claim if result is some(cast) { @slot(entry).vote == cast }
@@ -136,13 +136,19 @@ pub fn Logs.vote(edit self, entry: EntryId, proposal: Placement) -> Vote? {
   if slot.vote is some(earlier) { return earlier }
 
   others = @of(entry.side.other())
-  after = if clashes(others, entry.index, proposal.after) { others.size } else { proposal.after }
+  after = if may_clash(others, entry.index, proposal.after) { others.size } else { proposal.after }
   vote = Vote { proposal, after }
   store(edit @pilot, edit @copilot, entry, Slot { ..slot, vote })
   vote
 }
 
-fn clashes(others: [Slot], index: Size, after: Size) -> Bool {
+// A later dependency is always safe, and only costs a round trip. Without this limit, a replica
+// that had missed a long stretch of one log would search all of it for each of a backlog of
+// proposals.
+const max_search = 1024
+
+fn may_clash(others: [Slot], index: Size, after: Size) -> Bool {
+  if others.size - after > max_search { return true }
   for other in after..others.size {
     if others[other].vote is some(vote) and not are_compatible(index, after, other, vote.after) {
       return true

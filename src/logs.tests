@@ -14,6 +14,13 @@ test "a proposal that ignores an earlier vote is sent after the other log's late
   expect logs.vote(p(1), placed(1, after: 0))?.after == 2
 }
 
+test "a proposal that's too far behind to search is sent after the other log's latest entry" {
+  (size, after) = each((max_search + 1, 1), (max_search + 2, max_search + 2))
+  var logs = Logs {}
+  logs.hear_of(:copilot, size)
+  expect logs.vote(p(1), placed(1, after: 1))?.after == after
+}
+
 test "a repeated proposal gets the same vote" {
   var logs = Logs {}
   first = logs.vote(p(1), placed(1, after: 0))
