@@ -56,11 +56,12 @@ pub fn Merge.advance(edit self, logs: Logs) {
   while @step(logs) {}
 }
 
+// This reads the logs themselves, so that a slip in `head` can't change it too.
 spec fn Merge.is_blocked(self, logs: Logs) -> Bool {
-  match (@head(logs.pilot, @pilot_done), @head(logs.copilot, @copilot_done)) {
-    (:open, :open) => true
-    (:committed(placement), :open) => placement.after > @copilot_done
-    (:open, :committed(placement)) => placement.after > @pilot_done
+  match (logs.pilot.get(@pilot_done)?.committed, logs.copilot.get(@copilot_done)?.committed) {
+    (none, none) => true
+    (some(:run(placement)), none) => placement.after > @copilot_done
+    (none, some(:run(placement))) => placement.after > @pilot_done
     else => false
   }
 }
