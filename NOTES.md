@@ -1,7 +1,13 @@
 # Notes
 
 ## Open questions about the spec
-None.
+- **Should a very slow leader resend less often?** It resends each unfinished entry at least every
+  16 periods. So 100,000 commands with `--slow pilot@100ms --slow-by 20s` take about 90 seconds to
+  simulate, where the default slowness takes 3. A longer wait would cut that, but would slow down
+  nights that lose many messages.
+- **Should the size of a night be limited?** No option has an upper limit. Millions of `--replicas`
+  use gigabytes, and `--pause pilot@1ms+1000h` runs for minutes, since every heartbeat is simulated.
+  The alternative is to refuse such plans with exit code 2.
 
 ## Rules that must always hold
 1. Every replica executes commands in the same order.

@@ -56,14 +56,16 @@ Faults can be repeated and can overlap. `--seed` picks another night, and `--hel
 
     tmp/main --replicas 5 --commands 10000 --clients 10 --chaos 50 --loss 5 --summary
 
-With the default latency and takeover timeout and no loss, **no command takes longer than 25ms while
-only one machine is faulty.** That holds for any number of crashes, pauses and slow spells on it, of
-any lengths. It's the takeover timeout of 10ms, and ten messages of at most 1.5ms: one from the
-observer, four to commit, four to take over and one back.
+With the default latency and takeover timeout and no loss, **no command takes longer than 25ms if
+all of the night's faults strike one machine.** That holds for any number of crashes, pauses and
+slow spells on it, of any lengths. It's the takeover timeout of 10ms, and ten messages of at most
+1.5ms: one from the observer, four to commit, four to take over and one back. Faults on two machines
+can exceed it even if they don't overlap, since the first may not have caught up.
 
-The program exits with 0 if the night finished, 1 if it stalled, 2 for a wrong option and 3 if the
-audit at its end found a broken rule. A million commands on three replicas take about 9 seconds
-and 1 GB.
+The program exits with 0 if the night finished, 1 if it stalled or the report couldn't be written, 2
+for a wrong option, 3 if the audit at its end found a broken rule and 102 if memory ran out. A
+million commands on three replicas take about 9 seconds and 1 GB, and each simulated day takes about
+5 seconds, even if it's idle.
 
 ## The code
 
@@ -108,7 +110,8 @@ exactly when the audit found a broken rule.
 **Where the proofs stop.** They take it that no message or timer is made up or altered, that a
 replica handles each input whole before it can crash, and that its logs and its order survive the
 crash. They say that nothing wrong happens, and not that anything happens: replicas that sent
-nothing would pass. Apart from the one above, they don't rule out a panic.
+nothing would pass. They don't say that the command which a leader proposes is one that an observer
+sent. Apart from the one above, they don't rule out a panic.
 
 ## What's only tested or checked
 
@@ -118,6 +121,9 @@ nothing would pass. Apart from the one above, they don't rule out a panic.
 - The 25ms bound. It's tested on random runs of up to 40 faults on one machine, with 3 to 25
   replicas and up to 100 observers, fewer in the larger clusters. Fixed nights try 2,000 reboots, 51
   replicas and 1,000 observers.
+- That the leaders don't keep each other from finishing when several machines are slow. It's tested
+  on 3 to 6 replicas, with any of them slowed by about a second.
+- That a command never runs before one that had been answered by the time it was sent.
 - That the faults do what the table says, and that the audit and the report are right.
 
 At the end of every night, the audit checks the replicas again, without relying on the proofs: that
