@@ -1,13 +1,7 @@
 # Notes
 
 ## Open questions about the spec
-- **Should a very slow leader resend less often?** It resends each unfinished entry at least every
-  16 periods. So 100,000 commands with `--slow pilot@100ms --slow-by 20s` take about 90 seconds to
-  simulate, where the default slowness takes 3. A longer wait would cut that, but would slow down
-  nights that lose many messages.
-- **Should the size of a night be limited?** No option has an upper limit. Millions of `--replicas`
-  use gigabytes, and `--pause pilot@1ms+1000h` runs for minutes, since every heartbeat is simulated.
-  The alternative is to refuse such plans with exit code 2.
+None.
 
 ## Rules that must always hold
 1. Every replica executes commands in the same order.
@@ -20,6 +14,11 @@
 7. A leader that restarts while the other is down for good still finishes the night.
 8. With a leader and a majority up, the leaders never keep each other from finishing, however many
    machines are slow.
+9. Replicas that have executed equally many commands have identical telescopes, and an observer is
+   only ever told the logbook's result.
+10. Only the holder moves the telescope, changes its filter or exposes.
+11. Only the script's commands take effect, each as written and at most once, so no frame number is
+    repeated or skipped.
 
 ## Other rules
 - The two leaders are fixed, with no view change. One leader and a majority of the replicas are
@@ -32,14 +31,15 @@
   own log, so it would have to grow with view changes.
 - A replica doesn't agree to a proposal on the fast path if it knows of more than 1,024 entries of
   the other log beyond those that the proposal depends on.
-- A replica that restarts still has its logs, its promises and its record of what it executed. It
-  loses its timers, the rounds that it was leading and every message that reached it while it was
-  down.
-- A command is just an identity: its client and that client's count. Executing it adds it to the
-  replica's order.
+- A replica that restarts still has its logs, its promises, its telescope and its record of what it
+  executed, with each result. It loses its timers, the rounds that it was leading and every message
+  that reached it while it was down.
+- A command is known by its client and that client's count. A scripted one carries its action. A
+  made-up one has no action and no result, so executing it only adds it to the replica's order.
 - A leader takes over a blocking entry once its own entry has been committed for `--takeover-after`.
 - The resend period is ten times `--latency`, and at least 20ms. Clients resend and replicas send a
-  heartbeat once in each. A leader's wait between resends doubles, up to 16 periods.
+  heartbeat once in each. A leader's wait between resends doubles, up to 16 periods. The
+  owner has settled that this stays, although a very slow leader makes a night slow to simulate.
 - An unfinished entry that blocks nothing is also taken over, after `--takeover-after` and four or
   five resend periods. So a leader that stays very slow has most of its entries taken over. The
   wait starts again if one of the waiting leader's own entries is overdue by then, which means that
@@ -53,10 +53,20 @@
   long as last time. So with several slow machines, a command can take some 40 times `--slow-by`.
 - A takeover is reported when its leader commits the entry. One that finds it committed isn't.
 - A leader whose entry became a no-op proposes the command again, unless it has been executed.
-- Each client has one command under way at a time, and the commands are dealt out to them in turn.
+- Each client has one command under way at a time. Made-up commands are dealt out to them in turn.
+- A night's size has no limit, as the owner has settled. A huge one runs out of memory or takes long.
+- A script's names and words are case-sensitive, and are printed as they were written. A `#` only
+  starts a comment as a line's first word, so `slew #5` has a target and `claim # mine` is a bad
+  line. So is a negative time, and a command that isn't UTF-8. A byte-order mark is ignored.
+- In a scripted night, a `--chaos` fault begins up to 20ms before or after the scripted time of a
+  command that's picked at random. A script with no commands gets no such faults.
+- The audit checks every answer that reached an observer, and not only the first for each command.
+  It compares a replica that's behind with the logbook as it was after that many commands.
 - A night finishes when every command has been answered, and executed by every replica that isn't
   paused or down for good. Faults that haven't begun by then don't happen, and aren't listed.
 - A night stalls after `--patience` with nothing executed, no client between commands and no fault
   due to end. But if only slow machines are behind by then, it finishes without them, provided that
   every command was answered and a machine that's still up has executed them all. The summary shows
   how far each one got.
+- An observer that's waiting for a scripted time is between commands, even before its first. One
+  that's waiting for an answer isn't, however much later its next command is due.
