@@ -30,7 +30,7 @@ pub fn Cluster.give(edit self, id: ReplicaId, input: Input) {
   for output in @replicas[id].handle(input) {
     match output {
       :send(to, message) => @in_flight.push(Packet { from: id, to, message })
-      :answer(done) => @answered.push_unique(done.number)
+      :answer(done, _) => @answered.push_unique(done.number)
       :set_timer(_, timer) => @timers.push((id, timer))
       :took_over(entry, choice) => @takeovers.push((entry, choice.reason))
     }

@@ -1,4 +1,5 @@
 // The terms that every part of the protocol shares: the two logs, their entries and ballots.
+import ./telescope { Action }
 
 // A leader, and the log that it fills. The pilot is the first leader.
 pub table Side | letter: Str {
@@ -23,8 +24,9 @@ pub fn majority_of(replicas: Size) -> Size {
   replicas / 2 + 1
 }
 
-// An observing command, known by its client and its place among that client's commands.
-pub data Command { client: Size, number: Size }
+// An observing command, known by its client and its place among that client's commands. Only a
+// scripted one has an action.
+pub data Command { client: Size, number: Size, action: Action? = none }
 
 pub data EntryId { side: Side, index: Size }
 

@@ -2,6 +2,7 @@
 part one_order
 
 import ./entries { Command, EntryId, Placement, Side, Value }
+import ./logbook { Logbook }
 import ./logs { Logs, Slot, carries_on }
 
 // A command that was executed, and the entry that it ran from.
@@ -9,6 +10,7 @@ pub data Execution { command: Command, entry: EntryId, broke_cycle: Bool = false
 
 pub type Merge {
   pub readonly order: List<Execution> = [],
+  pub readonly logbook: Logbook = Logbook(),
   executed: Set<Command> = Set(),
   // How many entries of each log have been executed or passed over.
   pilot_done: Size = 0,
@@ -112,6 +114,7 @@ fn Merge.execute(edit self, execution: Execution) {
 
   @executed.add(execution.command)
   @order.push(execution)
+  @logbook.execute(execution.command)
 }
 
 // The state of a log's next entry. A spent one has nothing left to execute.

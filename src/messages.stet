@@ -2,6 +2,7 @@
 // own.
 import ./entries { Ballot, Command, EntryId, Placement, ReplicaId, Side, Value, first_ballot }
 import ./takeover { Choice, Report }
+import ./telescope { Result }
 
 // What a leader asks of every replica, about one entry.
 pub type Request =
@@ -44,7 +45,7 @@ pub type Input =
 
 pub type Output =
   | send(to: ReplicaId, Message)
-  | answer(Command)  // tells the command's client that it has been executed
+  | answer(Command, Result?)  // tells the command's client that it has run, and with what result
   | set_timer(Duration, Timer)
   | took_over(EntryId, Choice)  // for the record only
 

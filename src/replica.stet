@@ -83,7 +83,7 @@ pub fn Replica.handle(edit self, input: Input) -> List<Output> {
 
 pub spec fn are_answers_earned(out: [Output], merge: Merge) -> Bool {
   every output in out {
-    if output is :answer(command) { has_run(merge.order, command) }
+    if output is :answer(command, _) { has_run(merge.order, command) }
   }
 }
 
@@ -178,7 +178,7 @@ fn Replica.on_command(edit self, command: Command, edit out: List<Output>) {
 
   edit leader = @leader else return
   leader.order(command, edit @logs, edit out)
-  if @merge.has_executed(command) { out.push(:answer(command)) }
+  if @merge.has_executed(command) { out.push(@answer(command)) }
 }
 
 fn Replica.respond(edit self, entry: EntryId, request: Request) -> Message {
@@ -265,5 +265,10 @@ fn Replica.execute(edit self, edit out: List<Output>) {
   already = @merge.order.size
   @merge.advance(@logs)
   if @leader is none { return }
-  for execution in @merge.order[already..] { out.push(:answer(execution.command)) }
+  for execution in @merge.order[already..] { out.push(@answer(execution.command)) }
+}
+
+// The result is the one that was recorded, so a resent command gets the result that it first had.
+fn Replica.answer(self, command: Command) -> Output {
+  :answer(command, @merge.logbook.results.get(command))
 }

@@ -1,5 +1,6 @@
 import ./cluster { Cluster, copilot, pilot }
 import ./samples { c, command, p, placed, run }
+import ./telescope { Action, Result, Telescope, Word, clear_filter }
 
 test "a proposal that a majority agrees with commits in one round trip" {
   var cluster = Cluster(3)
@@ -302,4 +303,34 @@ test "a blocked leader doesn't take over an entry whose command has run" {
   cluster.settle([copilot, 2])
   expect cluster.takeovers.map(((entry, _)) => entry) == [p(1)]
   expect cluster.order(copilot).last() == 2
+}
+
+// One observer's commands, which each leader gets in turn.
+fn Cluster.observe(edit self, actions: [Action]) -> List<Command> {
+  commands = List.filled_by(actions.size, n => Command { ..command(n), action: actions[n] })
+  for sent in commands {
+    for leader in [pilot, copilot] { @give(leader, :command(sent)) }
+    @settle([0, 1, 2])
+  }
+
+  commands
+}
+
+test "each replica's telescope changes once for each command, and survives a restart" {
+  var cluster = Cluster(3)
+  _ = cluster.observe([:claim, :slew(Word(1)), :expose, :expose])
+  id = each(0..3)
+  cluster.restart(id)
+  cluster.settle([0, 1, 2])
+  expect cluster.replicas[id].merge.logbook.telescope
+    == Telescope { holder: 0, target: Word(1), frames: 2 }
+}
+
+test "a resent command gets the result that it first had, from either leader, even after a restart" {
+  var cluster = Cluster(3)
+  sent = cluster.observe([:expose, :claim, :slew(Word(1)), :expose, :slew(Word(2)), :expose])
+  leader = each(pilot, copilot)
+  if each(false, true) { cluster.restart(leader) }
+  (at, result) = each((0, Result.refused(:not_claimed)), (3, :frame(1, Word(1), clear_filter)))
+  expect cluster.replicas[leader].handle(:command(sent[at])).has(:answer(sent[at], result))
 }

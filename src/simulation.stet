@@ -151,7 +151,7 @@ fn Simulation.run_replica(edit self, id: ReplicaId, input: Input) {
   for output in outputs {
     match output {
       :send(to, message) => @transmit(:arrive(to, :message(id, message)), @lag(id) + @lag(to))
-      :answer(command) => @transmit(:answer(command, id), @lag(id))
+      :answer(command, _) => @transmit(:answer(command, id), @lag(id))
       :set_timer(wait, timer) => @agenda.add(wait, :ring(id, @machines[id].crashes, timer))
       :took_over(entry, choice) =>
         @takeovers.push(Takeover { at: @agenda.now, leader: id, entry, choice })

@@ -31,7 +31,9 @@ spec fn is_true_deed(replicas: [Replica], deed: Deed) -> Bool {
   replicas.size >= 2
     and deed.author < replicas.size
     and world_of(replicas).backs_output(deed.author, replicas[deed.author].logs, deed.output)
-    and if deed.output is :answer(command) { has_run(replicas[deed.author].merge.order, command) }
+    and if deed.output is :answer(command, _) {
+      has_run(replicas[deed.author].merge.order, command)
+    }
 }
 
 pub fn Run.new(config: Config) -> Run {

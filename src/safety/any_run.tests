@@ -12,5 +12,5 @@ test "a run that delivers all that's sent executes and answers a command" {
   }
 
   expect night.replicas.all(replica => replica.logs.slot(p(1)).committed == run(1, after: 0))
-  expect night.deeds.has(Deed { author: 0, output: :answer(command(1)) })
+  expect night.deeds.has(Deed { author: 0, output: :answer(command(1), none) })
 }

@@ -70,7 +70,7 @@ pub spec fn World.backs_output(self, id: ReplicaId, logs: Logs, output: Output) 
   match output {
     :send(_, message) => @backs(id, logs, message)
     :set_timer(_, timer) => is_true_timer(id, logs, timer)
-    :answer(_) | :took_over(_, _) => true
+    :answer(_, _) | :took_over(_, _) => true
   }
 }
 

@@ -47,7 +47,7 @@ pub spec fn Leader.behaves(self, world: World, logs: Logs, out: [Output]) -> Boo
 pub spec fn only_leads(earlier: Logs, logs: Logs, earlier_out: [Output], out: [Output]) -> Bool {
   carries_on(earlier.pilot, logs.pilot)
     and carries_on(earlier.copilot, logs.copilot)
-    and every output in out { output is not :answer(_) or earlier_out.has(output) }
+    and every output in out { output is not :answer(_, _) or earlier_out.has(output) }
 }
 
 // What a leader has counted stays true as the other replicas move on.

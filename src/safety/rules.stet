@@ -3,6 +3,7 @@ import ../entries { Ballot, Command, EntryId, Placement, ReplicaId, Value }
 import ../logs { Acceptance }
 import ../merge { has_run, only_cycles_are_broken, pilot_goes_first }
 import ../messages { Request }
+import ../telescope { Result }
 import ./any_run { Deed, Run, world_of }
 import ./finish { final_value, finished_of, follows_world, orders_match }
 import ./world {
@@ -190,8 +191,14 @@ pub proof fn copilot_only_loses_cycles(
 
 // An answered command has its place in the order for good: no replica can get past it without
 // executing it.
-pub proof fn answer_is_in_order(run: Run, leader: ReplicaId, command: Command, id: ReplicaId) {
-  require run.deeds.has(Deed { author: leader, output: :answer(command) })
+pub proof fn answer_is_in_order(
+  run: Run,
+  leader: ReplicaId,
+  command: Command,
+  told: Result?,
+  id: ReplicaId,
+) {
+  require run.deeds.has(Deed { author: leader, output: :answer(command, told) })
     and id < run.replicas.size
   claim leader < run.replicas.size and any position, execution in run.replicas[leader].merge.order {
     execution.command == command
