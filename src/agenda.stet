@@ -1,6 +1,7 @@
 // The simulation's clock, and what's due to happen. Times are counted from the start of the run.
 
-data Item<T> { at: Duration, serial: Size, event: T }
+// The heap moves its items often, so a large event is boxed to keep them small.
+data Item<T> { at: Duration, serial: Size, event: Box<T> }
 
 pub type Agenda<T> {
   pub readonly now: Duration = 0s,
@@ -10,7 +11,7 @@ pub type Agenda<T> {
 
 pub fn Agenda.new<T>() -> Agenda<T> { Agenda {} }
 
-pub spec fn Agenda.events(self) -> [T] { @items.unordered().map(item => item.event) }
+pub spec fn Agenda.events(self) -> [T] { @items.unordered().map(item => item.event.value) }
 
 pub fn Agenda.add(edit self, wait: Duration, take event: T) {
   require wait >= 0s
@@ -18,7 +19,10 @@ pub fn Agenda.add(edit self, wait: Duration, take event: T) {
     identical(due, event) or any was in (old self).events() { identical(due, was) }
   }
 
-  @items.push(Item { at: @now + wait, serial: @added, event }, (a, b) => is_sooner(a, b))
+  @items.push(
+    Item { at: @now + wait, serial: @added, event: Box.of(event) },
+    (a, b) => is_sooner(a, b),
+  )
   @added += 1
 }
 
@@ -35,7 +39,7 @@ pub fn Agenda.next(edit self) -> T? {
 
   item = try @items.pop((a, b) => is_sooner(a, b))
   @now = item.at
-  item.event
+  item.event.value
 }
 
 fn is_sooner<T>(a: Item<T>, b: Item<T>) -> Bool { (a.at, a.serial) < (b.at, b.serial) }
