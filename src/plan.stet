@@ -3,8 +3,8 @@ import cli
 import random
 import ./machine { Fault, FaultKind }
 import ./messages { ClusterSize, Config }
+import ./span { Span }
 
-pub type Span = Duration where it >= 0s, "can't be negative"
 pub type Clients = Int where it >= 1
 pub type Percent = Int where 0 <= it <= 100
 

@@ -1,9 +1,8 @@
 // Reads whom a fault strikes and when, as in pilot@20ms+1s. With no length, it never ends.
-import time
 import ./entries { ReplicaId }
 import ./machine { Fault, FaultKind }
 import ./names { replica_name, replica_named }
-import ./plan { Span }
+import ./span { Span, parse_span }
 
 pub data Window { replica: ReplicaId, from: Span, length: Span? = none }
 
@@ -29,8 +28,6 @@ pub Window is FromText {
     window
   }
 }
-
-fn parse_span(text: Str) -> Span? { Span.of(try time.parse_duration(text)) }
 
 expect Window.read("pilot@20ms+1s") == Window { replica: 0, from: 20ms, length: 1s }
 expect Window.read("follower2@0s") == Window { replica: 3, from: 0s }
