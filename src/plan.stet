@@ -3,6 +3,7 @@ import cli
 import random
 import ./machine { Fault, FaultKind }
 import ./messages { ClusterSize, Config }
+import ./script { Script }
 import ./span { Span }
 
 pub type Clients = Int where it >= 1
@@ -21,9 +22,15 @@ pub data Plan {
   takeover_after: Span = 10ms,  // how long a blocked leader waits for the other
   patience: Span = 60s,         // give up after this long without progress
   seed: Int = 1,                // the same seed gives the same night
+  script: Script? = none,       // takes the place of clients, commands and gap
 }
 
-pub Plan is cli.Cli { loss as "--loss PERCENT" }
+pub Plan is cli.Cli {
+  loss as "--loss PERCENT"
+  skip script
+}
+
+pub fn Plan.command_count(self) -> Size { @script?.cues.size else @commands }
 
 // Two round trips take at most six times the latency.
 pub fn Plan.config(self) -> Config {
@@ -34,20 +41,32 @@ pub fn Plan.config(self) -> Config {
   }
 }
 
-// The commands are dealt out to the clients in turn.
+// Made-up commands are dealt out to the clients in turn.
 pub fn Plan.share_of(self, client: Size) -> Size {
   @commands / @clients + if client < @commands % @clients { 1 } else { 0 }
 }
 
-// These fall within the time that the commands would take without them, and last up to ten resends.
+// These last up to ten resends.
 pub fn Plan.random_faults(self, edit rng: random.Rng) -> List<Fault> {
-  night = (@gap + @latency * 5) * @commands.ceil_div(@clients)
+  if @script is some(script) and script.cues.is_empty() { return [] }
   List.filled_by(@chaos, _ => Fault {
     kind: FaultKind.all[rng.below(FaultKind.all.size)],
     replica: rng.below(@replicas),
-    from: random_span(edit rng, night),
+    from: @random_start(edit rng),
     length: random_span(edit rng, @config().resend_after * 10),
   })
+}
+
+const chaos_reach = 20ms
+
+// A script is mostly idle, so its faults begin near a command. Otherwise they begin within the time
+// that the commands would take without them.
+fn Plan.random_start(self, edit rng: random.Rng) -> Duration {
+  script =
+    @script else return random_span(edit rng, (@gap + @latency * 5) * @commands.ceil_div(@clients))
+  at = script.cues[rng.below(script.cues.size)].at
+  earliest = max(at - chaos_reach, 0s)
+  earliest + random_span(edit rng, at + chaos_reach - earliest)
 }
 
 pub fn random_span(edit rng: random.Rng, most: Duration) -> Duration {

@@ -13,6 +13,7 @@ import ./replica { Replica }
 import ./safety/any_run { cluster_stays_sound, is_sound, starts_sound, world_of }
 import ./safety/finish { orders_match }
 import ./safety/world { inputs_outlast_world }
+import ./script { Cue }
 import ./takeover { Choice }
 
 // A command as its client saw it.
@@ -81,8 +82,12 @@ fn Simulation.new(plan: Plan, faults: [Fault]) -> Simulation {
     night.agenda.add(fault.from, :begin(fault))
   }
 
-  for client in 0..min(plan.clients, plan.commands) {
-    night.plan_command(random_span(edit night.rng, plan.gap), Command { client, number: 0 })
+  if plan.script is some(script) {
+    for client in 0..script.observer_count() { night.plan_cue(script.cue(client, 0)) }
+  } else {
+    for client in 0..min(plan.clients, plan.commands) {
+      night.plan_command(random_span(edit night.rng, plan.gap), Command { client, number: 0 })
+    }
   }
 
   night
@@ -92,20 +97,20 @@ fn Simulation.deadline(self) -> Duration { @busy_until + @plan.patience }
 
 // Every command has been answered, and executed on every machine that isn't lost for good.
 fn Simulation.is_finished(self) -> Bool {
-  @answered.size == @plan.commands
+  @answered.size == @plan.command_count()
     and @machines.all(machine => machine.is_lost() or @is_done(machine))
 }
 
 // A night can also finish without its slow machines, once its patience has run out. They would
 // catch up in the end, as long as there's a machine to catch up from.
 fn Simulation.only_slow_are_behind(self) -> Bool {
-  @answered.size == @plan.commands
+  @answered.size == @plan.command_count()
     and @machines.all(machine => machine.is_lost() or @is_done(machine) or machine.suffers(:slow))
     and @machines.any(machine => not machine.is_lost() and @is_done(machine))
 }
 
 fn Simulation.is_done(self, machine: Machine) -> Bool {
-  machine.replica.merge.order.size >= @plan.commands
+  machine.replica.merge.order.size >= @plan.command_count()
 }
 
 fn Simulation.handle(edit self, event: Event) {
@@ -189,8 +194,18 @@ fn Simulation.on_answer(edit self, command: Command, leader: ReplicaId) {
   if trip.answer is not none { return }
   trip.answer = Answer { delay: @agenda.now - trip.sent, leader }
   @answered.push(command)
-  next = Command { ..command, number: command.number + 1 }
-  if next.number < @plan.share_of(next.client) { @plan_command(@plan.gap, next) }
+  number = command.number + 1
+  if @plan.script is some(script) {
+    @plan_cue(script.cue(command.client, number))
+  } else if number < @plan.share_of(command.client) {
+    @plan_command(@plan.gap, Command { ..command, number })
+  }
+}
+
+// A scripted command is sent at its time, or at once if that has passed.
+fn Simulation.plan_cue(edit self, next: Cue?) {
+  cue = next else return
+  @plan_command(max(cue.at - @agenda.now, 0s), cue.command)
 }
 
 fn Simulation.plan_command(edit self, wait: Duration, command: Command) {

@@ -1,6 +1,7 @@
 import ./machine { FaultKind }
 import ./plan { Percent }
 import ./samples { command, p, run }
+import ./script { Script }
 
 fn Outcome.longest_delay(self) -> Duration {
   @trips.values().filter_map(trip => trip.answer?.delay).max() else 0s
@@ -11,10 +12,10 @@ fn Outcome.longest_delay(self) -> Duration {
 fn expect_complete(plan: Plan, outcome: Outcome) {
   expect outcome.violation is none
   expect not outcome.is_stalled
-  expect outcome.order.size == plan.commands and outcome.trips.size == plan.commands
+  expect outcome.order.size == plan.command_count() and outcome.trips.size == plan.command_count()
   lost = outcome.faults.filter(fault => fault.kind != :slow and fault.length is none)
   for id, count in outcome.executed {
-    expect count == plan.commands or lost.any(fault => fault.replica == id)
+    expect count == plan.command_count() or lost.any(fault => fault.replica == id)
   }
 
   var latest_sent = 0s
@@ -293,4 +294,79 @@ test "leaders that vie through a long outage don't wait long for each other afte
   plan = Plan { replicas: 5, patience: 5s }
   outage = [2, 3, 4].map(replica => Fault { kind: :crash, replica, from, length: 1m })
   expect_complete(plan, run_night(plan, outage + [Fault { kind: :crash, replica: lost, from: 1m }]))
+}
+
+// Up to six observers, who often act at the same instant, or before they've had their last answer.
+fn random_script(edit rng: random.Rng) -> Script {
+  actions = ["claim", "claim", "release", "slew M31", "slew M42", "filter R", "expose", "expose"]
+  var times = List.filled(rng.between(1, 6), 0s), text = ""
+  for _ in 0..40 {
+    observer = rng.below(times.size)
+    times[observer] += [0s, 1ms, 5ms, 10ms, 60ms][rng.below(5)]
+    text.add("{times[observer]} o{observer} {actions[rng.below(actions.size)]}\n")
+  }
+
+  Script.read(text)
+}
+
+// Each of the script's commands ran, and was sent at its time or on its observer's last answer.
+fn expect_follows(script: Script, outcome: Outcome) {
+  expect Set.of(outcome.order.map(execution => execution.command))
+    == Set.of(script.cues.map(cue => cue.command))
+  var last_answers = List.filled(script.observer_count(), 0s)
+  for cue in script.cues {
+    trip = outcome.trips[cue.command]
+    expect trip.sent == max(cue.at, last_answers[cue.command.client])
+    last_answers[cue.command.client] = trip.sent + (trip.answer?.delay else panic("no answer"))
+  }
+}
+
+test "a script is followed through any mix of faults that end" (
+  seed: u64,
+  replicas: Replicas,
+  loss: Percent,
+) {
+  var rng = random.new(seed)
+  script = random_script(edit rng)
+  plan = Plan { seed: rng.below(1_000_000), replicas, script, chaos: 8, loss: loss / 2 }
+  outcome = run_night(plan)
+  expect_complete(plan, outcome)
+  expect_follows(script, outcome)
+}
+
+test "no one machine holds a scripted command up for long" (seed: u64, replicas: Replicas) {
+  set_time_limit(120s)
+  var rng = random.new(seed)
+  for victim in [0, 1, 0, 1, 2] {
+    script = random_script(edit rng)
+    plan = Plan { ..varied_plan(replicas, edit rng), script }
+    outcome = run_night(plan, troubles(victim, edit rng))
+    expect_complete(plan, outcome)
+    expect_follows(script, outcome)
+    expect outcome.longest_delay() <= 25ms
+  }
+}
+
+test "waiting for a scripted time is never a stall, but waiting for an answer is" {
+  plan = Plan { script: Script.read("5s ann claim\n10s ann release\n20s bob claim"), patience: 1s }
+  expect_complete(plan, run_night(plan))
+
+  outcome = run_night(Plan { ..plan, loss: 100 })
+  expect outcome.is_stalled and outcome.ended == 21s
+  expect outcome.trips.values().map(trip => trip.sent) == [5s, 20s]
+}
+
+test "a script with no commands is a finished night, whatever its chaos" {
+  plan = Plan { script: Script.read(""), chaos: each(0, 5), patience: each(0s, 1s) }
+  expect_complete(plan, run_night(plan))
+}
+
+test "chaos begins within 20ms of a scripted time, and comes to each of them" {
+  times = [5ms, 90s, 8h]
+  script = Script.read(times.map(at => "{at} ann claim").join("\n"))
+  var rng = random.new(1)
+  starts = Plan { script, chaos: 300 }.random_faults(edit rng).map(fault => fault.from)
+  expect starts.size == 300
+  expect starts.all(from => from >= 0s and times.any(at => (from - at).abs() <= 20ms))
+  expect times.all(at => starts.any(from => (from - at).abs() <= 20ms))
 }
