@@ -1,7 +1,9 @@
 // Checks the replicas against each other, from outside. No replica can see what this sees.
 import ./entries { Command, Side, Value }
+import ./logbook { Logbook }
 import ./logs { Logs }
 import ./merge { Execution }
+import ./telescope { Result, Telescope }
 
 pub table Violation | description: Str {
   orders_differ     | "two replicas executed commands in different orders"
@@ -10,10 +12,15 @@ pub table Violation | description: Str {
   pilot_overtaken   | "a copilot entry ran before a pilot entry that it depends on"
   entry_changed     | "an entry committed two different values"
   answer_lost       | "a command was answered and never executed"
+  wrong_telescope   | "a replica's telescope differs from the logbook's"
+  wrong_result      | "an observer was told a result that differs from the logbook's"
 }
 
 // What one replica holds.
-pub data Record { logs: read Logs, order: [Execution] }
+pub data Record { logs: read Logs, order: [Execution], telescope: Telescope = Telescope {} }
+
+// An answer that reached its observer.
+pub data Told { command: Command, result: Result? }
 
 pub fn audit(records: [Record], answered: [Command]) -> Violation? {
   furthest = records.max_by(record => record.order.size) else panic("a cluster has replicas")
@@ -32,6 +39,15 @@ pub fn audit(records: [Record], answered: [Command]) -> Violation? {
   }
 
   if answered.any(command => not positions.has(command)) { return :answer_lost }
+  none
+}
+
+pub fn audit_logbook(logbook: Logbook, records: [Record], answers: [Told]) -> Violation? {
+  if records.any(record => record.telescope != logbook.telescope_at(record.order.size)) {
+    return :wrong_telescope
+  }
+
+  if answers.any(told => told.result != logbook.results.get(told.command)) { return :wrong_result }
   none
 }
 

@@ -1,5 +1,6 @@
 import ./entries { EntryId }
 import ./samples { c, command, p, run }
+import ./telescope { Action, Word, clear_filter }
 
 const first = Execution { command: command(1), entry: p(1) }
 const second = Execution { command: command(2), entry: c(1) }
@@ -56,4 +57,31 @@ test "a pilot entry isn't overtaken if it's a no-op, or its command ran from the
   logs = logs_with([(p(1), needed), (c(1), run(2, after: 0)), (c(2), run(3, after: 1))])
   order = [second, Execution { command: command(3), entry: c(2) }]
   expect audit([Record { logs, order }], []) is none
+}
+
+const actions: List<Action> = [:claim, :slew(Word(1)), :expose]
+const commands = List.filled_by(3, n => Command { ..command(n), action: actions[n] })
+
+test "a replica's telescope has to be the logbook's after as many commands" {
+  stages = [
+    Telescope {},
+    Telescope { holder: 0 },
+    Telescope { holder: 0, target: Word(1) },
+    Telescope { holder: 0, target: Word(1), frames: 1 },
+  ]
+  (count, stage) = (each(0..4), each(0..4))
+  logs = Logs()
+  order = commands[..count].map(command => Execution { command, entry: p(1) })
+  violation =
+    audit_logbook(Logbook.of(commands), [Record { logs, order, telescope: stages[stage] }], [])
+  expect if stage == count { violation is none } else { violation == :wrong_telescope }
+}
+
+test "each answer has to have the logbook's result" {
+  logbook = Logbook.of(commands)
+  right = Told { command: commands[2], result: :frame(1, Word(1), clear_filter) }
+  expect audit_logbook(logbook, [], [right, right]) is none
+
+  result: Result? = each(:frame(2, Word(1), clear_filter), :ok, none)
+  expect audit_logbook(logbook, [], [right, Told { ..right, result }]) == :wrong_result
 }

@@ -1,3 +1,4 @@
+import ./logbook { Logbook }
 import ./merge { Execution }
 import ./samples { c, command, p, run }
 import ./simulation { Answer, Trip }
@@ -12,6 +13,7 @@ fn sample() -> Outcome {
       Execution { command: command(0), entry: c(2) },
     ],
     executed: [0, 2, 1],
+    logbook: Logbook(),
     trips: Map.of_pairs([
       (command(0), Trip { sent: 1ms }),
       (command(1), Trip { sent: 250us, answer: Answer { delay: 17_940us, leader: 1 } }),

@@ -3,8 +3,9 @@ part safety/genuine
 
 import random
 import ./agenda { Agenda }
-import ./audit { Record, Violation, audit }
+import ./audit { Record, Told, Violation, audit, audit_logbook }
 import ./entries { Command, EntryId, ReplicaId, Side }
+import ./logbook { Logbook }
 import ./machine { Fault, Machine }
 import ./merge { Execution }
 import ./messages { Input, Output, Timer }
@@ -27,6 +28,7 @@ pub data Outcome {
   is_stalled: Bool,
   order: List<Execution>,  // the order of the replica that got furthest
   executed: List<Size>,    // how much of it each replica executed
+  logbook: Logbook,        // worked out afresh from that order
   trips: Map<Command, Trip>,
   faults: List<Fault>,  // those that began before the run ended
   takeovers: List<Takeover>,
@@ -35,7 +37,7 @@ pub data Outcome {
 
 type Event =
   | submit(Command)  // its client sends it, unless it has been answered
-  | answer(Command, from: ReplicaId)
+  | answer(Told, from: ReplicaId)
   | arrive(ReplicaId, Input)
   | ring(ReplicaId, crashes: Size, Timer)
   | begin(Fault)
@@ -48,6 +50,7 @@ type Simulation {
   agenda: Agenda<Event> = Agenda.new(),
   trips: Map<Command, Trip> = Map(),
   answered: List<Command> = [],
+  told: List<Told> = [],  // every answer to a scripted command, repeats included
   faults: List<Fault> = [],
   takeovers: List<Takeover> = [],
   busy_until: Duration = 0s,  // patience runs from here
@@ -118,7 +121,7 @@ fn Simulation.handle(edit self, event: Event) {
 
   match event {
     :submit(command) => @submit(command)
-    :answer(command, leader) => @on_answer(command, leader)
+    :answer(told, leader) => @on_answer(told, leader)
     :arrive(id, input) => @run_replica(id, input)
     :ring(id, crashes, timer) => if crashes == @machines[id].crashes {
       @run_replica(id, :timer(timer))
@@ -156,7 +159,7 @@ fn Simulation.run_replica(edit self, id: ReplicaId, input: Input) {
   for output in outputs {
     match output {
       :send(to, message) => @transmit(:arrive(to, :message(id, message)), @lag(id) + @lag(to))
-      :answer(command, _) => @transmit(:answer(command, id), @lag(id))
+      :answer(command, result) => @transmit(:answer(Told { command, result }, id), @lag(id))
       :set_timer(wait, timer) => @agenda.add(wait, :ring(id, @machines[id].crashes, timer))
       :took_over(entry, choice) =>
         @takeovers.push(Takeover { at: @agenda.now, leader: id, entry, choice })
@@ -189,7 +192,9 @@ fn Simulation.submit(edit self, command: Command) {
 }
 
 // Each client has one command under way at a time.
-fn Simulation.on_answer(edit self, command: Command, leader: ReplicaId) {
+fn Simulation.on_answer(edit self, told: Told, leader: ReplicaId) {
+  command = told.command
+  if command.action is not none { @told.push(told) }
   edit trip = @trips[command]
   if trip.answer is not none { return }
   trip.answer = Answer { delay: @agenda.now - trip.sent, leader }
@@ -229,17 +234,21 @@ fn Simulation.outcome(self) -> Outcome {
   records = @machines.map(machine => Record {
     logs: machine.replica.logs,
     order: machine.replica.merge.order,
+    telescope: machine.replica.merge.logbook.telescope,
   })
 
   furthest = records.max_by(record => record.order.size) else panic("a cluster has replicas")
+  logbook = Logbook.of(furthest.order.map(execution => execution.command))
+  violation = audit(records, @answered) else audit_logbook(logbook, records, @told)
   Outcome {
     ended: min(@agenda.now, @deadline()),
     is_stalled: not (@is_finished() or @only_slow_are_behind()),
     order: copy furthest.order,
     executed: records.map(record => record.order.size),
+    logbook,
     trips: @trips,
     faults: @faults,
     takeovers: @takeovers,
-    violation: audit(records, @answered),
+    violation,
   }
 }

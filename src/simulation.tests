@@ -370,3 +370,24 @@ test "chaos begins within 20ms of a scripted time, and comes to each of them" {
   expect starts.all(from => from >= 0s and times.any(at => (from - at).abs() <= 20ms))
   expect times.all(at => starts.any(from => (from - at).abs() <= 20ms))
 }
+
+test "the outcome's audit sees each answer, even after the first" {
+  script = Script.read("0s ann claim")
+  var night = Simulation(Plan { script }, [])
+  while not night.is_finished() {
+    night.handle(night.agenda.next() else panic("nothing is due"))
+  }
+
+  expect night.outcome().violation is none
+  night.on_answer(Told { command: script.cues[0].command, result: :refused(:not_claimed) }, 0)
+  expect night.outcome().violation == :wrong_result
+}
+
+test "a night that stalls halfway through its script passes the audit" (seed: u64) {
+  var rng = random.new(seed)
+  plan = Plan { script: random_script(edit rng), loss: 10, patience: 100ms }
+  faults =
+    [0, 1, 2].map(replica => Fault { kind: :crash, replica, from: random_span(edit rng, 80ms) })
+  outcome = run_night(plan, faults)
+  expect outcome.violation is none and outcome.logbook.results.size == outcome.order.size
+}
