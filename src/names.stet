@@ -1,5 +1,6 @@
 // What things are called in a report and on the command line. People count from 1.
 import ./entries { Command, EntryId, ReplicaId, Side }
+import ./script { Script }
 
 const leader_count = 2
 
@@ -15,7 +16,15 @@ pub fn replica_named(name: Str) -> ReplicaId? {
 
 pub fn entry_name(entry: EntryId) -> Text { "{entry.side.letter}{entry.index + 1}" }
 
-pub fn command_name(command: Command) -> Text { "obs{command.client + 1}#{command.number + 1}" }
+pub fn command_name(command: Command, script: read Script?) -> Text {
+  observer: Text = if script is some(given) {
+    given.name_of(command.client)
+  } else {
+    "obs{command.client + 1}"
+  }
+
+  "{observer}#{command.number + 1}"
+}
 
 test replica_named {
   "copilot"                      => 1
