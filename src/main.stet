@@ -3,7 +3,8 @@ import cli
 import io
 import ./machine { Fault }
 import ./plan { Plan }
-import ./report { report }
+import ./report { logbook_lines, report }
+import ./script { BadLine, Script }
 import ./simulation { Outcome, run_night }
 import ./window { Window }
 
@@ -14,12 +15,17 @@ data Options {
   crash: List<Window>,  // stop a machine, which then restarts from its disk
   slow: List<Window>,   // delay a machine's messages
   summary: Bool,        // don't list each command and takeover
+  script: cli.File?,    // take the commands from lines such as: 90s ann slew M31
+  logbook: Bool,        // print only the script's logbook
 }
+  where not (logbook and summary), "--logbook can't be used with --summary",
+    not logbook or script is not none, "--logbook needs --script"
 
 Options is cli.Cli {
   pause as "--pause WHO@START+LENGTH",
   crash as "--crash WHO@START+LENGTH",
-  slow as "--slow WHO@START+LENGTH"
+  slow as "--slow WHO@START+LENGTH",
+  script as "--script FILE"
 }
 
 fn Options.faults(self) -> List<Fault> {
@@ -28,7 +34,13 @@ fn Options.faults(self) -> List<Fault> {
     + @slow.map(window => window.fault(:slow))
 }
 
+// A plan can't tell an option that was left out from one that was given its default value.
+fn asks_for_made_up_commands() -> Bool {
+  Env.args().any(argument => argument.cut('=').0 is "--clients" | "--commands" | "--gap")
+}
+
 const stalled_code: u8 = 1
+const mistake_code: u8 = 2
 const broken_rule_code: u8 = 3
 
 fn main() -> u8 {
@@ -45,12 +57,34 @@ fn main() -> u8 {
     )
   }
 
-  conclude(options.plan, run_night(options.plan, faults), options.summary)
+  var plan = options.plan
+  if options.script is some(file) {
+    if asks_for_made_up_commands() {
+      return cli.report(
+        cli.invalid("two-leaders", "--script can't be used with --clients, --commands or --gap")
+      )
+    }
+
+    plan.script = Script.read(io.read(file.path())) catch e {
+      return io.report(mistake_code, match e {
+        BadLine(bad) => "two-leaders: line {bad.number}: {bad.mistake.message}"
+        io.Error(reason) => "two-leaders: {reason}"
+      })
+    }
+  }
+
+  conclude(plan, run_night(plan, faults), options.summary, options.logbook)
 }
 
-// Prints the report, and returns the exit code.
-fn conclude(plan: Plan, outcome: Outcome, is_summary: Bool) -> u8 {
-  io.with_stdout(add => add(report(plan, outcome, is_summary)))
+// Prints the report or the logbook, and returns the exit code.
+fn conclude(plan: Plan, outcome: Outcome, is_summary: Bool, is_logbook: Bool = false) -> u8 {
+  text = if is_logbook and plan.script is some(script) {
+    logbook_lines(script, outcome.logbook)
+  } else {
+    report(plan, outcome, is_summary)
+  }
+
+  io.with_stdout(add => add(text))
   if outcome.violation is not none {
     broken_rule_code
   } else if outcome.is_stalled {

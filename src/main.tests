@@ -1,4 +1,4 @@
-import server/scenarios { CommandResult, run_command }
+import server/scenarios { CommandResult, run_command, write_file }
 
 fn with_tool(scene: fn()) { scenarios.run(main, autostart: false, scene) }
 
@@ -154,5 +154,196 @@ test "a night without faults has this exact report" with scenarios {
       Finished at 27.1ms. The replicas agree on one order, and no command ran twice.
 
       """
+  })
+}
+
+fn expect_logbook(options: Str, script: Str, exit_code: u8, lines: Str) {
+  with_tool(() => {
+    write_file("night.txt", script)
+    expect run_command("--script night.txt --logbook {options}")
+      == CommandResult { exit_code, stdout: "{lines}\n" }
+  })
+}
+
+test "a script may have comments, blank lines, tabs and CRLF" with scenarios {
+  script = "# First light\r\n0s ann claim\r\n\r\n1s\tann  slew M31\r\n2s ann expose\r\n  # now in red\r\n3s ann filter R\r\n90s ann expose\r\n2m ann release\r\n"
+  expect_logbook("", script, exit_code: 0, """
+    ann#1 claim -> ok
+    ann#2 slew M31 -> ok
+    ann#3 expose -> frame 1: M31, filter clear
+    ann#4 filter R -> ok
+    ann#5 expose -> frame 2: M31, filter R
+    ann#6 release -> ok
+    Telescope: target M31, filter R, frames 2, held by nobody
+    """)
+}
+
+test "only the holder is obeyed, while the pilot is paused" with scenarios {
+  options = "--pause pilot@250ms+2s"
+  script = """
+    100ms ann slew M31
+    200ms ann claim
+    300ms ann expose
+    400ms ann claim
+    700ms ann slew M42
+    800ms ann filter Ha
+    900ms ann expose
+    1s ann release
+    1100ms ann release
+    1400ms ann expose
+    500ms bob claim
+    600ms bob release
+    1200ms bob claim
+    1300ms bob expose
+    """
+  expect_logbook(options, script, exit_code: 0, """
+    ann#1 slew M31 -> refused: not claimed
+    ann#2 claim -> ok
+    ann#3 expose -> refused: no target
+    ann#4 claim -> ok
+    bob#1 claim -> refused: held by ann
+    bob#2 release -> refused: held by ann
+    ann#5 slew M42 -> ok
+    ann#6 filter Ha -> ok
+    ann#7 expose -> frame 1: M42, filter Ha
+    ann#8 release -> ok
+    ann#9 release -> refused: not claimed
+    bob#3 claim -> ok
+    bob#4 expose -> frame 2: M42, filter Ha
+    ann#10 expose -> refused: held by bob
+    Telescope: target M42, filter Ha, frames 2, held by bob
+    """)
+}
+
+test "no frame is repeated or skipped through loss and chaos" with scenarios {
+  options = "--loss 30 --chaos 10 --replicas 5 --seed 7"
+  script = """
+    0s ann claim
+    0s ann slew NGC-7000
+    0s ann expose
+    0s ann expose
+    0s ann filter V
+    0s ann expose
+    0s ann slew M13
+    0s ann expose
+    0s ann expose
+    0s ann release
+    """
+  expect_logbook(options, script, exit_code: 0, """
+    ann#1 claim -> ok
+    ann#2 slew NGC-7000 -> ok
+    ann#3 expose -> frame 1: NGC-7000, filter clear
+    ann#4 expose -> frame 2: NGC-7000, filter clear
+    ann#5 filter V -> ok
+    ann#6 expose -> frame 3: NGC-7000, filter V
+    ann#7 slew M13 -> ok
+    ann#8 expose -> frame 4: M13, filter V
+    ann#9 expose -> frame 5: M13, filter V
+    ann#10 release -> ok
+    Telescope: target M13, filter V, frames 5, held by nobody
+    """)
+}
+
+test "the telescope outlasts a crash of every machine, and an hour's wait" with scenarios {
+  options = "--patience 1s --crash pilot@10s+1s --crash copilot@10s+2s --crash follower1@10s+3s"
+  script = """
+    0s ann claim
+    1s ann slew M51
+    2s ann filter B
+    3s ann expose
+    1h bob claim
+    1h1s ann expose
+    """
+  expect_logbook(options, script, exit_code: 0, """
+    ann#1 claim -> ok
+    ann#2 slew M51 -> ok
+    ann#3 filter B -> ok
+    ann#4 expose -> frame 1: M51, filter B
+    bob#1 claim -> refused: held by ann
+    ann#5 expose -> frame 2: M51, filter B
+    Telescope: target M51, filter B, frames 2, held by ann
+    """)
+}
+
+test "what a stalled night didn't run follows in the script's order" with scenarios {
+  options = "--crash pilot@2500ms --crash copilot@2500ms"
+  script = """
+    0s ann claim
+    1s ann slew M31
+    2s ann expose
+    5s bob claim
+    3s ann expose
+    4s ann release
+    """
+  expect_logbook(options, script, exit_code: 1, """
+    ann#1 claim -> ok
+    ann#2 slew M31 -> ok
+    ann#3 expose -> frame 1: M31, filter clear
+    bob#1 claim -> not run
+    ann#4 expose -> not run
+    ann#5 release -> not run
+    Telescope: target M31, filter clear, frames 1, held by ann
+    """)
+}
+
+test "a script with no commands leaves the telescope as it began" with scenarios {
+  script = "# Clouded out\n"
+  expect_logbook("", script, exit_code: 0, """
+    Telescope: target none, filter clear, frames 0, held by nobody
+    """)
+}
+
+test "a mistake with a script ends with 2, and prints nothing" with scenarios {
+  clash = "--script can't be used with --clients, --commands or --gap (see --help)"
+  (arguments, message) = each(
+    ("--script missing.txt", "\"missing.txt\": no such file or folder"),
+    (
+      "--script bad.txt",
+      "line 4: the time is earlier than that of this observer's previous command",
+    ),
+    ("--script night.txt --clients 2", clash),
+    ("--commands=12 --script night.txt", clash),
+    ("--script night.txt --gap 5ms", clash),
+    (
+      "--script night.txt --logbook --summary",
+      "--logbook can't be used with --summary (see --help)",
+    ),
+    ("--logbook", "--logbook needs --script (see --help)"),
+  )
+  with_tool(() => {
+    write_file("night.txt", "0s ann claim\n")
+    write_file(
+      "bad.txt",
+      "# ann goes back in time\n5s ann claim\n1s bob claim\n4s ann release\n6s ann dance\n",
+    )
+    expect run_command(arguments)
+      == CommandResult { exit_code: 2, stderr: "two-leaders: {message}\n" }
+  })
+}
+
+test "a stall that the delays hide shows in the lateness" with scenarios {
+  with_tool(() => {
+    write_file("night.txt", List.filled_by(200, n => "{n * 50}ms ann claim\n").join(""))
+    result = run_command(
+      "--script night.txt --summary --latency 0s --pause pilot@1s+5s --pause copilot@1s+5s"
+    )
+    expect result.exit_code == 0
+    expect result.stdout.contains("""
+        delays     median 0.0ms, 99th percentile 0.0ms, longest 5000.0ms
+        lateness   median 0.0ms, 99th percentile 4900.0ms, longest 5000.0ms
+      """)
+  })
+}
+
+fn conclude_broken_logbook() -> u8 {
+  plan = Plan { script: Script.read("0s ann claim") catch _ { panic("it's a good line") } }
+  outcome = Outcome { ..run_night(plan), violation: :wrong_result }
+  conclude(plan, outcome, is_summary: false, is_logbook: true) catch e { panic("{e}") }
+}
+
+test "a logbook whose audit fails is printed, and ends with 3" with scenarios {
+  scenarios.run(conclude_broken_logbook, autostart: false, () => {
+    result = run_command("")
+    expect result.exit_code == 3 and result.stdout.starts_with("ann#1 claim -> ok\nTelescope: ")
   })
 }
