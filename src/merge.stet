@@ -4,6 +4,7 @@ part one_order
 import ./entries { Command, EntryId, Placement, Side, Value }
 import ./logbook { Logbook }
 import ./logs { Logs, Slot, carries_on }
+import ./telescope { Result }
 
 // A command that was executed, and the entry that it ran from.
 pub data Execution { command: Command, entry: EntryId, broke_cycle: Bool = false }
@@ -22,6 +23,25 @@ pub type Merge {
   claim every later in 0..@order.size {
     every earlier in 0..later { @order[earlier].command != @order[later].command }
   }
+  // The telescope and the results come from the order alone.
+  claim @logbook.is_of(commands_of(@order))
+  claim every method { @stands_by(old self) }
+
+pub spec fn commands_of(order: [Execution]) -> [Command] {
+  order.map(execution => execution.command)
+}
+
+// It has executed the command, with this result.
+pub spec fn Merge.gave(self, command: Command, outcome: Result?) -> Bool {
+  has_run(@order, command) and @logbook.results.get(command) == outcome
+}
+
+// A result never changes once it has been given.
+pub spec fn Merge.stands_by(self, earlier: Merge) -> Bool {
+  every command: Command {
+    if has_run(earlier.order, command) { @gave(command, earlier.logbook.results.get(command)) }
+  }
+}
 
 pub fn Merge.new() -> Merge {
   claim every finished: Finished { result.follows(finished) }

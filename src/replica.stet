@@ -5,7 +5,7 @@ part safety/steps
 import ./entries { Command, EntryId, ReplicaId, Side, Value }
 import ./leader { Leader, rounds_outlast_world }
 import ./logs { Accepted, Logs, Slot, carries_on }
-import ./merge { Merge, has_run }
+import ./merge { Merge }
 import ./messages { Config, Input, Message, Output, Reply, Request }
 import ./safety/world {
   World, approval_survives, backing_outlasts_logs, backing_outlasts_world, decided_was_proposed,
@@ -26,6 +26,7 @@ pub type Replica {
 }
   // No input, not even a restart, makes it forget what it executed, voted, promised or committed.
   claim every method { (old @merge.order).is_prefix_of(@merge.order) }
+  claim every method { @merge.stands_by(old @merge) }
   claim every method {
     carries_on(old @logs.pilot, @logs.pilot) and carries_on(old @logs.copilot, @logs.copilot)
   }
@@ -41,7 +42,7 @@ pub fn Replica.handle(edit self, input: Input) -> List<Output> {
     if (old self).is_due(world, input) { @has_moved_on(world, @id, result) }
   }
 
-  // It only answers a command that it has executed.
+  // It only answers a command that it has executed, and with the result that it had.
   claim are_answers_earned(result, @merge)
 
   var outputs = List<Output>(), inputs = Deque<Input>()
@@ -83,7 +84,7 @@ pub fn Replica.handle(edit self, input: Input) -> List<Output> {
 
 pub spec fn are_answers_earned(out: [Output], merge: Merge) -> Bool {
   every output in out {
-    if output is :answer(command, _) { has_run(merge.order, command) }
+    if output is :answer(command, outcome) { merge.gave(command, outcome) }
   }
 }
 

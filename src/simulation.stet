@@ -7,7 +7,7 @@ import ./audit { Record, Told, Violation, audit, audit_logbook }
 import ./entries { Command, EntryId, ReplicaId, Side }
 import ./logbook { Logbook }
 import ./machine { Fault, Machine }
-import ./merge { Execution }
+import ./merge { Execution, commands_of }
 import ./messages { Input, Output, Timer }
 import ./plan { Plan, random_span }
 import ./replica { Replica }
@@ -229,6 +229,9 @@ fn Simulation.outcome(self) -> Outcome {
       result.order.get(n)?.command == execution.command
     }
   }
+
+  // The logbook is what that order gives.
+  claim result.logbook.is_of(commands_of(result.order))
 
   proof orders_match(replicas_of(@machines))
   records = @machines.map(machine => Record {

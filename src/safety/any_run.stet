@@ -3,7 +3,6 @@
 // builds a Run. It's what the theorems in rules.stet are about.
 import ../entries { ReplicaId }
 import ../logs { Acceptance }
-import ../merge { has_run }
 import ../messages { Config, Input, Message, Output }
 import ../replica { Replica, stays_in_world }
 import ./world { World, backing_outlasts_logs, backing_outlasts_world, decision_stands }
@@ -31,9 +30,7 @@ spec fn is_true_deed(replicas: [Replica], deed: Deed) -> Bool {
   replicas.size >= 2
     and deed.author < replicas.size
     and world_of(replicas).backs_output(deed.author, replicas[deed.author].logs, deed.output)
-    and if deed.output is :answer(command, _) {
-      has_run(replicas[deed.author].merge.order, command)
-    }
+    and if deed.output is :answer(command, told) { replicas[deed.author].merge.gave(command, told) }
 }
 
 pub fn Run.new(config: Config) -> Run {

@@ -1,7 +1,8 @@
 // The rules that hold in any run, with no further conditions. Start here to see what's proved.
 import ../entries { Ballot, Command, EntryId, Placement, ReplicaId, Value }
+import ../logbook { counts_frames, result_at }
 import ../logs { Acceptance }
-import ../merge { has_run, only_cycles_are_broken, pilot_goes_first }
+import ../merge { commands_of, has_run, only_cycles_are_broken, pilot_goes_first }
 import ../messages { Request }
 import ../telescope { Result }
 import ./any_run { Deed, Run, world_of }
@@ -208,4 +209,56 @@ pub proof fn answer_is_in_order(
   }
 
   one_order(run, leader, id)
+}
+
+// Replicas that have executed equally many commands have identical telescopes.
+pub proof fn one_telescope(run: Run, first: ReplicaId, second: ReplicaId) {
+  require first < run.replicas.size and second < run.replicas.size
+
+  spec ours = run.replicas[first].merge
+  spec theirs = run.replicas[second].merge
+  claim if ours.order.size == theirs.order.size {
+    ours.logbook.telescope == theirs.logbook.telescope
+  }
+
+  one_order(run, first, second)
+  prove if ours.order.size == theirs.order.size {
+    commands_of(ours.order) == commands_of(theirs.order)
+  }
+}
+
+// An observer is only told the result that its command has in the order, on whichever replica has
+// got that far. So both leaders tell it the same, however often it asks.
+pub proof fn one_result(
+  run: Run,
+  leader: ReplicaId,
+  command: Command,
+  told: Result?,
+  id: ReplicaId,
+) {
+  require run.deeds.has(Deed { author: leader, output: :answer(command, told) })
+    and id < run.replicas.size
+
+  spec commands = commands_of(run.replicas[id].merge.order)
+  claim every at, executed in commands {
+    if executed == command { told == result_at(commands, at) }
+  } by {
+    one_order(run, leader, id)
+    answer_is_in_order(run, leader, command, told, id)
+    prove at < run.replicas[leader].merge.order.size
+    prove commands[..at] == commands_of(run.replicas[leader].merge.order)[..at]
+  }
+}
+
+// No frame number is repeated or skipped: each is one more than the number of frames before it.
+pub proof fn frames_count_up(run: Run, id: ReplicaId, position: Size) {
+  require id < run.replicas.size and position < run.replicas[id].merge.order.size
+
+  spec logbook = run.replicas[id].merge.logbook
+  spec commands = commands_of(run.replicas[id].merge.order)
+  claim if logbook.results.get(commands[position]) is some(:frame(number, _, _)) {
+    number == logbook.frames_among(commands[..position]) + 1
+  }
+
+  counts_frames(logbook, commands, position)
 }
