@@ -15,6 +15,7 @@ import ./entries {
 import ./logs { Acceptance, Logs, Slot, carries_on }
 import ./merge { Merge }
 import ./messages { Config, Message, Output, Reply, Request, Timer }
+import ./safety/origins { adds_no_command, adds_only }
 import ./safety/world {
   World, acceptors_decide, approval_survives, choice_is_permitted, counted_votes_permit,
   is_true_timer, leader_of,
@@ -127,6 +128,7 @@ pub fn Leader.start(side: Side, config: Config, logs: Logs, edit out: List<Outpu
 // Puts a client's command in this leader's log, unless it's there already.
 pub fn Leader.order(edit self, command: Command, edit logs: Logs, edit out: List<Output>) {
   claim only_leads(old logs, logs, old out, out)
+  claim adds_only(:command(command), old logs, logs)
   claim every world: World {
     if (old self).behaves(world, old logs, old out) { @behaves(world, logs, out) }
   }
@@ -158,6 +160,7 @@ pub fn Leader.on_reply(
   edit out: List<Output>,
 ) {
   claim only_leads(old logs, logs, old out, out)
+  claim adds_no_command(old logs, logs)
   claim every world: World {
     if (old self).behaves(world, old logs, old out)
         and identical(world.leader(@side), old logs)
@@ -214,6 +217,7 @@ pub fn Leader.on_commit(
   edit out: List<Output>,
 ) {
   claim only_leads(old logs, logs, old out, out)
+  claim adds_no_command(old logs, logs)
   claim every world: World {
     if (old self).behaves(world, old logs, old out)
         and value.dependency() <= (old logs).of(entry.side.other()).size {
@@ -248,6 +252,7 @@ pub fn Leader.on_timer(
   edit out: List<Output>,
 ) {
   claim only_leads(old logs, logs, old out, out)
+  claim adds_no_command(old logs, logs)
   claim every world: World {
     if (old self).behaves(world, old logs, old out)
         and is_true_timer(@side.replica(), old logs, timer) {

@@ -7,6 +7,7 @@ import ./leader { Leader, rounds_outlast_world }
 import ./logs { Accepted, Logs, Slot, carries_on }
 import ./merge { Merge }
 import ./messages { Config, Input, Message, Output, Reply, Request }
+import ./safety/origins { adds_only, all_vote_within, passes_on_only, votes_within, brings_only }
 import ./safety/world {
   World, approval_survives, backing_outlasts_logs, backing_outlasts_world, decided_was_proposed,
   inputs_outlast_world, is_true_reply, stays_sound,
@@ -45,6 +46,11 @@ pub fn Replica.handle(edit self, input: Input) -> List<Output> {
   // It only answers a command that it has executed, and with the result that it had.
   claim are_answers_earned(result, @merge)
 
+  // It never makes a command up.
+  claim every world: World {
+    if (old self).is_due(world, input) { adds_only(input, old @logs, @logs) }
+  }
+
   var outputs = List<Output>(), inputs = Deque<Input>()
   inputs.push_back(input)
   while inputs.pop_front() is some(next) {
@@ -53,6 +59,13 @@ pub fn Replica.handle(edit self, input: Input) -> List<Output> {
     }
 
     invariant are_answers_earned(outputs, @merge)
+    invariant every queued in inputs.items() {
+      queued == input or (queued is :message(from, _) and from == @id)
+    }
+
+    invariant every world: World {
+      if (old self).is_due(world, input) { adds_only(input, old @logs, @logs) }
+    }
 
     spec was = self
     var out = List<Output>()
@@ -90,6 +103,7 @@ pub spec fn are_answers_earned(out: [Output], merge: Merge) -> Bool {
 
 fn Replica.react(edit self, input: Input, edit out: List<Output>) {
   claim if are_answers_earned(old out, old @merge) { are_answers_earned(out, @merge) }
+  claim adds_only(input, old @logs, @logs)
   claim every world: World {
     if (old self).behaves(world, old out)
         and (old self).is_in(world, @id)

@@ -1,18 +1,24 @@
 // Any run of a cluster. The network may lose, delay, repeat, reorder or misdirect any message, any
 // timer may fire at any time, and any replica may restart between two inputs. The program never
 // builds a Run. It's what the theorems in rules.stet are about.
-import ../entries { ReplicaId }
+import ../entries { Command, ReplicaId }
 import ../logs { Acceptance }
 import ../messages { Config, Input, Message, Output }
 import ../replica { Replica, stays_in_world }
+import ./origins { all_vote_within, passes_on_only }
 import ./world { World, backing_outlasts_logs, backing_outlasts_world, decision_stands }
 
 // Something that a replica has put out.
 pub data Deed { author: ReplicaId, output: Output }
 
-pub type Run { pub readonly replicas: List<Replica>, pub readonly deeds: List<Deed> = [] }
+pub type Run {
+  pub readonly replicas: List<Replica>,
+  pub readonly deeds: List<Deed> = [],
+  pub readonly sent: Set<Command> = Set(),  // by observers
+}
   claim is_sound(@replicas)
   claim every deed in @deeds { is_true_deed(@replicas, deed) }
+  claim all_vote_within(world_of(@replicas), SpecSet.of(@sent.keys()))
 
 pub spec fn world_of(replicas: [Replica]) -> World {
   require replicas.size >= 2
@@ -74,6 +80,8 @@ pub fn Run.give(edit self, id: ReplicaId, input: Input) {
 
   claim world_of(old @replicas).precedes(world_of(@replicas))
 
+  if input is :command(command) { @sent.add(command) }
+  proof passes_on_only(world_of(@replicas), id, input, SpecSet.of(@sent.keys()))
   outputs = @replicas[id].handle(input)
   proof cluster_stays_sound(old @replicas, @replicas, id, outputs)
   @deeds.append(outputs.map(output => Deed { author: id, output }))

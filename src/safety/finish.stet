@@ -52,7 +52,7 @@ pub proof fn orders_match(replicas: [Replica]) {
   }
 }
 
-proof fn final_value_is_decided(world: World, entry: EntryId) {
+pub proof fn final_value_is_decided(world: World, entry: EntryId) {
   require world.is_sound()
   claim final_value(world, entry) == :no_op or world.has_decided(entry, final_value(world, entry))
   claim every disk in world.disks {

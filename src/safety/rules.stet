@@ -7,6 +7,7 @@ import ../messages { Request }
 import ../telescope { Result }
 import ./any_run { Deed, Run, world_of }
 import ./finish { final_value, finished_of, follows_world, orders_match }
+import ./origins { executes_only }
 import ./world {
   decided_is_placed, entry_has_one_value, later_ballots_keep_decision, sent_commit_is_decided,
 }
@@ -261,4 +262,13 @@ pub proof fn frames_count_up(run: Run, id: ReplicaId, position: Size) {
   }
 
   counts_frames(logbook, commands, position)
+}
+
+// A replica only executes commands that an observer sent, with the actions that they were sent
+// with.
+pub proof fn runs_only_what_was_sent(run: Run, id: ReplicaId) {
+  require id < run.replicas.size
+  claim every execution in run.replicas[id].merge.order { run.sent.has(execution.command) }
+
+  executes_only(run.replicas, SpecSet.of(run.sent.keys()))
 }
