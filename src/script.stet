@@ -72,10 +72,14 @@ fn Script.number_word(edit self, word: Str) -> Word {
   Word(u32(@words.position(word) else panic("the word has just been added")))
 }
 
+pub spec fn Script.commands(self) -> SpecSet<Command> { SpecSet.of(@cues.map(cue => cue.command)) }
+
 pub fn Script.observer_count(self) -> Size { @observers.size }
 
 // One of an observer's commands, counting from 0. Returns none after its last.
 pub fn Script.cue(self, observer: Observer, number: Size) -> Cue? {
+  claim if result is some(cue) { @commands().has(cue.command) }
+
   @cues[try @observers.value_at(observer).get(number)]
 }
 

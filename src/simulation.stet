@@ -5,7 +5,7 @@ import random
 import ./agenda { Agenda }
 import ./audit { Record, Told, Violation, audit, audit_logbook }
 import ./entries { Command, EntryId, ReplicaId, Side }
-import ./logbook { Logbook }
+import ./logbook { Logbook, are_distinct }
 import ./machine { Fault, Machine }
 import ./merge { Execution, commands_of }
 import ./messages { Input, Output, Timer }
@@ -13,6 +13,7 @@ import ./plan { Plan, random_span }
 import ./replica { Replica }
 import ./safety/any_run { cluster_stays_sound, is_sound, starts_sound, world_of }
 import ./safety/finish { orders_match }
+import ./safety/origins { executes_only, passes_on_only, votes_within }
 import ./safety/world { inputs_outlast_world }
 import ./script { Cue }
 import ./takeover { Choice }
@@ -60,12 +61,24 @@ type Simulation {
   claim every id, machine in @machines {
     every input in machine.waiting { is_genuine(@machines, id, input) }
   }
+  claim every method { identical(@plan, old @plan) }
+  claim keep_to_script(@plan, @machines)
+  claim every event in @agenda.events() { is_scripted_event(@plan, event) }
 
 pub fn run_night(plan: Plan, faults: [Fault] = []) -> Outcome {
   require faults.all(fault => fault.replica < plan.replicas)
 
+  // Only the script's commands are executed, each as it was read and at most once.
+  claim if plan.script is some(script) {
+    every execution in result.order { script.commands().has(execution.command) }
+  }
+
+  claim are_distinct(commands_of(result.order)) and result.logbook.is_of(commands_of(result.order))
+
   var night = Simulation(plan, faults)
   while not night.is_finished() {
+    invariant identical(night.plan, plan)
+
     event = night.agenda.next() else panic("an unfinished night always has a timer set")
 
     // Times stop growing at the clock's limit, so reaching the deadline has to be enough.
@@ -77,6 +90,8 @@ pub fn run_night(plan: Plan, faults: [Fault] = []) -> Outcome {
 }
 
 fn Simulation.new(plan: Plan, faults: [Fault]) -> Simulation {
+  claim identical(result.plan, plan)
+
   machines = List.filled_by(plan.replicas, id => Machine(id, plan.config()))
   proof starts_sound(replicas_of(machines))
   var night = Simulation { plan, rng: random.new(plan.seed), machines }
@@ -117,7 +132,7 @@ fn Simulation.is_done(self, machine: Machine) -> Bool {
 }
 
 fn Simulation.handle(edit self, event: Event) {
-  proved require is_genuine_event(@machines, event)
+  proved require is_genuine_event(@machines, event) and is_scripted_event(@plan, event)
 
   match event {
     :submit(command) => @submit(command)
@@ -143,17 +158,23 @@ fn Simulation.begin(edit self, fault: Fault) {
 fn Simulation.end(edit self, fault: Fault) {
   inputs = @machines[fault.replica].end(fault)
   for input in inputs {
-    invariant every waited in inputs { is_genuine(@machines, fault.replica, waited) }
+    invariant every waited in inputs {
+      is_genuine(@machines, fault.replica, waited) and is_scripted(@plan, waited)
+    }
 
     @run_replica(fault.replica, input)
   }
 }
 
 fn Simulation.run_replica(edit self, id: ReplicaId, input: Input) {
-  proved require is_genuine(@machines, id, input)
+  proved require is_genuine(@machines, id, input) and is_scripted(@plan, input)
   claim have_moved_on(old @machines, @machines)
 
   executed = @machines[id].replica.merge.order.size
+  proof if @plan.script is some(script) {
+    passes_on_only(world_of(replicas_of(@machines)), id, input, script.commands())
+  }
+
   outputs = @machines[id].receive(input)
   proof machines_stay_sound(old @machines, @machines, id, outputs)
   for output in outputs {
@@ -171,7 +192,7 @@ fn Simulation.run_replica(edit self, id: ReplicaId, input: Input) {
 
 // Each message takes its own time, so one can overtake another.
 fn Simulation.transmit(edit self, take event: Event, lag: Duration) {
-  proved require is_genuine_event(@machines, event)
+  proved require is_genuine_event(@machines, event) and is_scripted_event(@plan, event)
 
   if @rng.below(100) < @plan.loss { return }
   @agenda.add(@plan.latency / 2 + random_span(edit @rng, @plan.latency) + lag, event)
@@ -183,6 +204,8 @@ fn Simulation.lag(self, id: ReplicaId) -> Duration {
 
 // A client sends its command to both leaders, again and again until one of them answers.
 fn Simulation.submit(edit self, command: Command) {
+  proved require is_scripted(@plan, :command(command))
+
   if @trips.get_or_insert(command, Trip { sent: @agenda.now }).answer is not none { return }
   for side in Side.all {
     @transmit(:arrive(side.replica(), :command(command)), @lag(side.replica()))
@@ -209,11 +232,15 @@ fn Simulation.on_answer(edit self, told: Told, leader: ReplicaId) {
 
 // A scripted command is sent at its time, or at once if that has passed.
 fn Simulation.plan_cue(edit self, next: Cue?) {
+  proved require if next is some(cue) { is_scripted(@plan, :command(cue.command)) }
+
   cue = next else return
   @plan_command(max(cue.at - @agenda.now, 0s), cue.command)
 }
 
 fn Simulation.plan_command(edit self, wait: Duration, command: Command) {
+  proved require is_scripted(@plan, :command(command))
+
   @agenda.add(wait, :submit(command))
   @stay_busy_for(wait)
 }
@@ -231,9 +258,14 @@ fn Simulation.outcome(self) -> Outcome {
   }
 
   // The logbook is what that order gives.
-  claim result.logbook.is_of(commands_of(result.order))
+  claim are_distinct(commands_of(result.order)) and result.logbook.is_of(commands_of(result.order))
+
+  claim if @plan.script is some(script) {
+    every execution in result.order { script.commands().has(execution.command) }
+  }
 
   proof orders_match(replicas_of(@machines))
+  proof if @plan.script is some(script) { executes_only(replicas_of(@machines), script.commands()) }
   records = @machines.map(machine => Record {
     logs: machine.replica.logs,
     order: machine.replica.merge.order,

@@ -44,3 +44,25 @@ proof fn machines_stay_sound(was: [Machine], now: [Machine], id: ReplicaId, out:
     inputs_outlast_world(world_of(replicas_of(was)), world_of(replicas_of(now)))
   }
 }
+
+// A scripted night only passes the script's commands around.
+spec fn is_scripted(plan: Plan, input: Input) -> Bool {
+  if plan.script is some(script) and input is :command(command) { script.commands().has(command) }
+}
+
+spec fn is_scripted_event(plan: Plan, event: Event) -> Bool {
+  match event {
+    :submit(command) => is_scripted(plan, :command(command))
+    :arrive(_, input) => is_scripted(plan, input)
+    :answer(_, _) | :ring(_, _, _) | :begin(_) | :end(_) => true
+  }
+}
+
+spec fn keep_to_script(plan: Plan, machines: [Machine]) -> Bool {
+  if plan.script is some(script) {
+    every machine in machines {
+      votes_within(machine.replica.logs, script.commands())
+        and every input in machine.waiting { is_scripted(plan, input) }
+    }
+  }
+}
