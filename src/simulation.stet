@@ -5,7 +5,7 @@ import random
 import ./agenda { Agenda }
 import ./audit { Record, Told, Violation, audit, audit_logbook }
 import ./entries { Command, EntryId, ReplicaId, Side }
-import ./logbook { Logbook, are_distinct }
+import ./logbook { Logbook, are_distinct, telescope_after }
 import ./machine { Fault, Machine }
 import ./merge { Execution, commands_of }
 import ./messages { Input, Output, Timer }
@@ -62,6 +62,9 @@ type Simulation {
     every input in machine.waiting { is_genuine(@machines, id, input) }
   }
   claim every method { identical(@plan, old @plan) }
+  claim every told in @told {
+    any leader in 0..@machines.size { was_given(@machines, leader, told) }
+  }
   claim keep_to_script(@plan, @machines)
   claim every event in @agenda.events() { is_scripted_event(@plan, event) }
 
@@ -216,6 +219,8 @@ fn Simulation.submit(edit self, command: Command) {
 
 // Each client has one command under way at a time.
 fn Simulation.on_answer(edit self, told: Told, leader: ReplicaId) {
+  proved require was_given(@machines, leader, told)
+
   command = told.command
   if command.action is not none { @told.push(told) }
   edit trip = @trips[command]
@@ -257,6 +262,15 @@ fn Simulation.outcome(self) -> Outcome {
     }
   }
 
+  // Each replica's telescope is what its share of that order gives.
+  claim every machine in @machines {
+    merge = machine.replica.merge
+    merge.logbook.telescope == telescope_after(commands_of(result.order)[..merge.order.size])
+  }
+
+  // An observer was only ever told the logbook's result.
+  claim every told in @told { told.result == result.logbook.results.get(told.command) }
+
   // The logbook is what that order gives.
   claim are_distinct(commands_of(result.order)) and result.logbook.is_of(commands_of(result.order))
 
@@ -274,6 +288,19 @@ fn Simulation.outcome(self) -> Outcome {
 
   furthest = records.max_by(record => record.order.size) else panic("a cluster has replicas")
   logbook = Logbook.of(furthest.order.map(execution => execution.command))
+  spec commands = commands_of(furthest.order)
+  prove every machine in @machines {
+    commands_of(machine.replica.merge.order) == commands[..machine.replica.merge.order.size]
+  }
+
+  prove every told in @told {
+    every leader in 0..@machines.size {
+      if was_given(@machines, leader, told) { told.result == logbook.results.get(told.command) }
+    }
+  } by {
+    told_is_in_logbook(@machines, leader, told, commands, logbook)
+  }
+
   violation = audit(records, @answered) else audit_logbook(logbook, records, @told)
   Outcome {
     ended: min(@agenda.now, @deadline()),

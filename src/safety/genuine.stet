@@ -12,8 +12,29 @@ spec fn is_genuine_event(machines: [Machine], event: Event) -> Bool {
   match event {
     :arrive(id, input) => is_genuine(machines, id, input)
     :ring(id, _, timer) => is_genuine(machines, id, :timer(timer))
-    :submit(_) | :answer(_, _) | :begin(_) | :end(_) => true
+    :answer(told, leader) => was_given(machines, leader, told)
+    :submit(_) | :begin(_) | :end(_) => true
   }
+}
+
+spec fn was_given(machines: [Machine], leader: ReplicaId, told: Told) -> Bool {
+  leader < machines.size and machines[leader].replica.merge.gave(told.command, told.result)
+}
+
+// Each answer has the result that a machine recorded, which is the logbook's.
+proof fn told_is_in_logbook(
+  machines: [Machine],
+  leader: ReplicaId,
+  told: Told,
+  commands: [Command],
+  logbook: Logbook,
+) {
+  require was_given(machines, leader, told) and logbook.is_of(commands)
+  require commands_of(machines[leader].replica.merge.order).is_prefix_of(commands)
+  claim told.result == logbook.results.get(told.command)
+
+  ours = commands_of(machines[leader].replica.merge.order)
+  if ours.find(told.command) is some(at) { prove ours[..at] == commands[..at] }
 }
 
 // Nothing that was true of the machines has become false.
