@@ -17,12 +17,7 @@ pub fn Logbook.of(commands: [Command]) -> Logbook {
   claim if are_distinct(commands) { result.is_of(commands) }
 
   var logbook = Logbook()
-  for at, command in commands {
-    invariant if are_distinct(commands) { logbook.is_of(commands[..at]) }
-
-    logbook.execute(command)
-  }
-
+  for command in commands { logbook.execute(command) }
   logbook
 }
 

@@ -80,10 +80,6 @@ pub fn Replica.handle(edit self, input: Input) -> List<Output> {
     }
 
     for output in out {
-      invariant every world: World {
-        if (old self).is_due(world, input) { @is_under_way(world, outputs, inputs.items()) }
-      }
-
       if output is :send(to, message) and to == @id {
         inputs.push_back(:message(@id, message))
       } else {

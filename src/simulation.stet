@@ -80,8 +80,6 @@ pub fn run_night(plan: Plan, faults: [Fault] = []) -> Outcome {
 
   var night = Simulation(plan, faults)
   while not night.is_finished() {
-    invariant identical(night.plan, plan)
-
     event = night.agenda.next() else panic("an unfinished night always has a timer set")
 
     // Times stop growing at the clock's limit, so reaching the deadline has to be enough.

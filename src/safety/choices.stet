@@ -99,6 +99,8 @@ proof fn reporter_among(world: World, reports: Map<ReplicaId, Report>, passes: f
   if not any from, _ in reports { passes(world.disks[from]) } {
     // Then the reporters would be a second majority, with nobody in the first.
     ids_make_majority(world, reports.keys(), disk => not passes(disk))
+
+    // But any two majorities have a replica in common.
     majorities_share(world, passes, disk => not passes(disk))
   }
 }

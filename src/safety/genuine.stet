@@ -32,9 +32,6 @@ proof fn told_is_in_logbook(
   require was_given(machines, leader, told) and logbook.is_of(commands)
   require commands_of(machines[leader].replica.merge.order).is_prefix_of(commands)
   claim told.result == logbook.results.get(told.command)
-
-  ours = commands_of(machines[leader].replica.merge.order)
-  if ours.find(told.command) is some(at) { prove ours[..at] == commands[..at] }
 }
 
 // Nothing that was true of the machines has become false.

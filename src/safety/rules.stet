@@ -38,6 +38,7 @@ pub proof fn commit_had_majority(run: Run, entry: EntryId, value: Value) {
   require has_committed(run, entry, value)
   claim world_of(run.replicas).has_decided(entry, value)
 
+  // A recorded commit is part of the invariant, which leaves those that were only sent.
   world = world_of(run.replicas)
   prove every id in 0..run.replicas.size {
     if run.has_sent(id, :commit(entry, value)) { world.has_decided(entry, value) }
@@ -223,9 +224,6 @@ pub proof fn one_telescope(run: Run, first: ReplicaId, second: ReplicaId) {
   }
 
   one_order(run, first, second)
-  prove if ours.order.size == theirs.order.size {
-    commands_of(ours.order) == commands_of(theirs.order)
-  }
 }
 
 // An observer is only told the result that its command has in the order, on whichever replica has
@@ -246,7 +244,6 @@ pub proof fn one_result(
   } by {
     one_order(run, leader, id)
     answer_is_in_order(run, leader, command, told, id)
-    prove at < run.replicas[leader].merge.order.size
     prove commands[..at] == commands_of(run.replicas[leader].merge.order)[..at]
   }
 }

@@ -205,7 +205,5 @@ pub proof fn decided_was_proposed(entry: EntryId, value: Value) {
       entry.index < world.length(entry.side)
         and value.dependency() <= world.length(entry.side.other())
     }
-  } by {
-    if value is :run(placement) { decided_is_placed(world, entry, placement) }
   }
 }
