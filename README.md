@@ -63,19 +63,63 @@ slow spells on it, of any lengths. It's the takeover timeout of 10ms, and ten me
 can exceed it even if they don't overlap, since the first may not have caught up.
 
 The program exits with 0 if the night finished, 1 if it stalled or the report couldn't be written, 2
-for a wrong option, 3 if the audit at its end found a broken rule and 102 if memory ran out. A
-million commands on three replicas take about 9 seconds and 1 GB, and each simulated day takes about
-5 seconds, even if it's idle.
+for a wrong option or script, 3 if the audit at its end found a broken rule and 102 if memory ran
+out. A million commands on three replicas take about 9 seconds and 1 GB, or 15 seconds and 2 GB from
+a script. Each simulated day takes about 5 seconds, even if it's idle.
+
+## Rehearsing a night
+
+`--script FILE` takes the place of `--clients`, `--commands` and `--gap`. Each line is
+`TIME OBSERVER ACTION`, and blank lines and those that start with `#` are skipped. An observer's name
+is ASCII letters and digits. Observers' lines may mix, but one observer's times may not decrease.
+
+    $ cat night.txt
+    # First light
+    0s   ann claim
+    1s   ann slew M31
+    2s   ann expose
+    2.5s bob claim
+    3s   ann filter R
+    90s  ann expose
+
+    $ tmp/main --script night.txt --logbook
+    ann#1 claim -> ok
+    ann#2 slew M31 -> ok
+    ann#3 expose -> frame 1: M31, filter clear
+    bob#1 claim -> refused: held by ann
+    ann#4 filter R -> ok
+    ann#5 expose -> frame 2: M31, filter R
+    Telescope: target M31, filter R, frames 2, held by ann
+
+| Action | What it does |
+|-|-|
+| `claim` | Makes this observer the holder, unless another is. Only the holder may do the rest. |
+| `release` | Leaves no holder, and keeps the target and the filter. |
+| `slew TARGET`, `filter NAME` | Sets it, to any one word. |
+| `expose` | Takes the night's next frame, if there's a target. |
+
+A refused command changes nothing, but counts as executed and answered. Commands that no replica
+executed come last in the logbook, as `not run`. `--logbook` prints just the logbook. Otherwise it's
+a section of the report, unless you ask for `--summary`.
+
+A command is sent at its time, or when its observer's previous command is answered, if that's later.
+So a stall holds later commands back without adding to their delays, and the summary also gives the
+`lateness`, which runs from a command's scripted time to its first answer. The 25ms bound is on
+delays. Every fault works as it does without a script, except that those of `--chaos` begin within
+20ms of some command's time.
 
 ## The code
 
 A node is a value that takes a message or a timer and returns what to send. Start at
 src/replica.stet, which uses logs.stet to vote, merge.stet to execute, and leader.stet and
-takeover.stet to lead. simulation.stet and machine.stet are the network and its faults.
+takeover.stet to lead. A merge keeps a logbook.stet, which performs each command's action by the
+rules in telescope.stet. simulation.stet and machine.stet are the network and its faults, and
+script.stet reads a script.
 
 src/safety/ has the proof for a whole cluster. rules.stet states the theorems, and any_run.stet says
 what a run is. world.stet defines when an entry is decided, and soundness.stet has the invariant.
-Each method of a leader or a replica claims to keep that invariant.
+Each method of a leader or a replica claims to keep that invariant. origins.stet traces each command
+back to an observer.
 
 ## What's proved
 
@@ -102,16 +146,25 @@ restart any number of times.
   in the order without executing it.
 - A merge stops only where it has to wait for a commit. A takeover that has a majority's reports
   only has to put off its choice while one of its leader's own entries is unfinished.
+- **Replicas that have executed equally many commands have identical telescopes.** Every answer
+  carries the result that its command has at its place in the order, whichever leader sends it and
+  however often.
+- **Only the holder moves the telescope, changes its filter, exposes or releases it.** An action is
+  only refused for the reason that's given, and then changes nothing. Otherwise it does just what the
+  table says.
+- **Only commands that an observer sent are executed,** with the actions that they were sent with.
+  No frame number is repeated or skipped.
 
 The simulator is proved to keep the same invariant, and every replica in a night has executed the
-start of the order that's passed to the report. If the report can be printed, the exit code is 3
-exactly when the audit found a broken rule.
+start of the order that's passed to the report. A scripted night executes only the commands that were
+read from its script, each at most once. The logbook that's passed to the report has the results and
+the telescope that this order gives, and each answer that's recorded for the audit has the logbook's
+result. If the report can be printed, the exit code is 3 exactly when the audit found a broken rule.
 
 **Where the proofs stop.** They take it that no message or timer is made up or altered, that a
-replica handles each input whole before it can crash, and that its logs and its order survive the
-crash. They say that nothing wrong happens, and not that anything happens: replicas that sent
-nothing would pass. They don't say that the command which a leader proposes is one that an observer
-sent. Apart from the one above, they don't rule out a panic.
+replica handles each input whole before it can crash, and that its logs, its order, its telescope and
+its results survive the crash. They say that nothing wrong happens, and not that anything happens:
+replicas that sent nothing would pass. Apart from the one above, they don't rule out a panic.
 
 ## What's only tested or checked
 
@@ -120,14 +173,19 @@ sent. Apart from the one above, they don't rule out a panic.
   and reorder messages, fire timers early and restart any replica.
 - The 25ms bound. It's tested on random runs of up to 40 faults on one machine, with 3 to 25
   replicas and up to 100 observers, fewer in the larger clusters. Fixed nights try 2,000 reboots, 51
-  replicas and 1,000 observers.
+  replicas and 1,000 observers. Scripted nights are tested in the same way on 3 to 6 replicas, and
+  with 1,000 observers who begin at one instant.
 - That the leaders don't keep each other from finishing when several machines are slow. It's tested
   on 3 to 6 replicas, with any of them slowed by about a second.
 - That a command never runs before one that had been answered by the time it was sent.
+- That a script is read as it was written, that each command is sent when it should be, and that the
+  logbook's lines are in order and worded rightly. Logbooks of up to 100,000 commands are compared
+  with a plain model of the telescope.
 - That the faults do what the table says, and that the audit and the report are right.
 
 At the end of every night, the audit checks the replicas again, without relying on the proofs: that
 they agree on the order and on each committed entry, that no command ran twice or from an entry that
 hadn't committed it, that no replica ran a copilot entry before a pilot entry that it depends on, and
-that every answered command ran. A replica that's told of two different commits for one entry would
-stop the program with a panic, and exit code 101.
+that every answered command ran. It also compares each replica's telescope, and every result that an
+observer was told, with the logbook. A replica that's told of two different commits for one entry
+would stop the program with a panic, and exit code 101.

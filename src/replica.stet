@@ -7,7 +7,7 @@ import ./leader { Leader, rounds_outlast_world }
 import ./logs { Accepted, Logs, Slot, carries_on }
 import ./merge { Merge }
 import ./messages { Config, Input, Message, Output, Reply, Request }
-import ./safety/origins { adds_only, all_vote_within, passes_on_only, votes_within, brings_only }
+import ./safety/origins { adds_only }
 import ./safety/world {
   World, approval_survives, backing_outlasts_logs, backing_outlasts_world, decided_was_proposed,
   inputs_outlast_world, is_true_reply, stays_sound,

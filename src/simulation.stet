@@ -272,6 +272,7 @@ fn Simulation.outcome(self) -> Outcome {
   // The logbook is what that order gives.
   claim are_distinct(commands_of(result.order)) and result.logbook.is_of(commands_of(result.order))
 
+  // It has nothing but the script's commands.
   claim if @plan.script is some(script) {
     every execution in result.order { script.commands().has(execution.command) }
   }
