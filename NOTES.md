@@ -1,7 +1,12 @@
 # Notes
 
 ## Open questions about the spec
-None.
+- **Should an outage count as idle time?** For now it does. Idle time runs from the sending of the
+  holder's last executed command to the sending of the claim. So a holder that's still waiting for an
+  answer can lose the telescope to a claim that was sent meanwhile, and so can one whose newest
+  command is ordered after that claim. Replicas can't tell an observer that's cut off from one that
+  has gone to bed. The alternative is to stop the idle time while nothing can commit, which needs the
+  leaders to put clock ticks in their logs.
 
 ## Rules that must always hold
 1. Every replica executes commands in the same order.
@@ -19,6 +24,8 @@ None.
 10. Only the holder moves the telescope, changes its filter or exposes.
 11. Only the script's commands take effect, each as written and at most once, so no frame number is
     repeated or skipped.
+12. The telescope is only ever taken by a `claim`, and only from a holder who has been idle for
+    `--idle-limit`. Without that option it's never taken.
 
 ## Other rules
 - The two leaders are fixed, with no view change. One leader and a majority of the replicas are
@@ -36,6 +43,10 @@ None.
   that reached it while it was down.
 - A command is known by its client and that client's count. A scripted one carries its action. A
   made-up one has no action and no result, so executing it only adds it to the replica's order.
+- For idle time, a command counts from when it was first sent, however late it's executed. That's
+  later than its scripted time if it had to wait for its observer's previous answer. So a holder that's
+  catching up on its script isn't idle, and a `claim` that was sent too early is refused even if the
+  limit has passed by the time it runs. All observers read the same clock.
 - A leader takes over a blocking entry once its own entry has been committed for `--takeover-after`.
 - The resend period is ten times `--latency`, and at least 20ms. Clients resend and replicas send a
   heartbeat once in each. A leader's wait between resends doubles, up to 16 periods. The
