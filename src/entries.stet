@@ -25,8 +25,12 @@ pub fn majority_of(replicas: Size) -> Size {
 }
 
 // An observing command, known by its client and its place among that client's commands. Only a
-// scripted one has an action.
-pub data Command { client: Size, number: Size, action: Action? = none }
+// scripted one has an action. Its client stamps it with the time when it's first sent, so that
+// every replica takes it to have happened at the same time, however late it executes it.
+pub data Command { client: Size, number: Size, action: Action? = none, sent: Duration = 0s }
+
+// The command as it was planned, before it was sent.
+pub fn Command.unstamped(self) -> Command { Command { ..self, sent: 0s } }
 
 pub data EntryId { side: Side, index: Size }
 

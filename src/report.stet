@@ -59,7 +59,7 @@ fn fault_row(fault: Fault) -> List<Text> {
 fn order_section(outcome: Outcome, script: Script?) -> Text {
   var rows: List<List<Text>> = [["", "command", "entry", "sent", "delay", "answered by"]]
   for at, execution in outcome.order {
-    trip = outcome.trips[execution.command]
+    trip = outcome.trips[execution.command.unstamped()]
     var row: List<Text> = [
       "{at + 1}",
       command_name(execution.command, script),
@@ -94,13 +94,14 @@ fn takeover_row(takeover: Takeover, script: Script?) -> List<Text> {
 }
 
 pub fn logbook_lines(script: Script, logbook: Logbook) -> Text {
-  var lines = ""
+  var lines = "", executed = Set<Command>()
   for command, result in logbook.results {
+    executed.add(command.unstamped())
     lines.add("{describe_command(script, command)} -> {describe_result(script, result)}\n")
   }
 
   for cue in script.cues {
-    if not logbook.results.has(cue.command) {
+    if not executed.has(cue.command) {
       lines.add("{describe_command(script, cue.command)} -> not run\n")
     }
   }

@@ -27,11 +27,11 @@ pub data Takeover { at: Duration, leader: ReplicaId, entry: EntryId, choice: Cho
 pub data Outcome {
   ended: Duration,
   is_stalled: Bool,
-  order: List<Execution>,  // the order of the replica that got furthest
-  executed: List<Size>,    // how much of it each replica executed
-  logbook: Logbook,        // worked out afresh from that order
-  trips: Map<Command, Trip>,
-  faults: List<Fault>,  // those that began before the run ended
+  order: List<Execution>,     // the order of the replica that got furthest
+  executed: List<Size>,       // how much of it each replica executed
+  logbook: Logbook,           // worked out afresh from that order
+  trips: Map<Command, Trip>,  // by each command as it was planned
+  faults: List<Fault>,        // those that began before the run ended
   takeovers: List<Takeover>,
   violation: Violation?,
 }
@@ -203,13 +203,16 @@ fn Simulation.lag(self, id: ReplicaId) -> Duration {
   if @machines[id].suffers(:slow) { @plan.slow_by } else { 0s }
 }
 
-// A client sends its command to both leaders, again and again until one of them answers.
+// A client sends its command to both leaders, again and again until one of them answers. Every copy
+// has the same stamp, or the replicas would take it for another command.
 fn Simulation.submit(edit self, command: Command) {
   proved require is_scripted(@plan, :command(command))
 
-  if @trips.get_or_insert(command, Trip { sent: @agenda.now }).answer is not none { return }
+  trip = @trips.get_or_insert(command, Trip { sent: @agenda.now })
+  if trip.answer is not none { return }
+  stamped = Command { ..command, sent: trip.sent }
   for side in Side.all {
-    @transmit(:arrive(side.replica(), :command(command)), @lag(side.replica()))
+    @transmit(:arrive(side.replica(), :command(stamped)), @lag(side.replica()))
   }
 
   @agenda.add(@plan.config().resend_after, :submit(command))
@@ -219,12 +222,12 @@ fn Simulation.submit(edit self, command: Command) {
 fn Simulation.on_answer(edit self, told: Told, leader: ReplicaId) {
   proved require was_given(@machines, leader, told)
 
-  command = told.command
+  command = told.command.unstamped()
   if command.action is not none { @told.push(told) }
   edit trip = @trips[command]
   if trip.answer is not none { return }
   trip.answer = Answer { delay: @agenda.now - trip.sent, leader }
-  @answered.push(command)
+  @answered.push(told.command)
   number = command.number + 1
   if @plan.script is some(script) {
     @plan_cue(script.cue(command.client, number))

@@ -20,7 +20,8 @@ fn expect_complete(plan: Plan, outcome: Outcome) {
 
   var latest_sent = 0s
   for execution in outcome.order {
-    trip = outcome.trips[execution.command]
+    trip = outcome.trips[execution.command.unstamped()]
+    expect execution.command.sent == trip.sent
     latest_sent = max(latest_sent, trip.sent)
     expect trip.answer is some(answer) and trip.sent + answer.delay >= latest_sent
   }
@@ -311,7 +312,7 @@ fn random_script(edit rng: random.Rng) -> Script {
 
 // Each of the script's commands ran, and was sent at its time or on its observer's last answer.
 fn expect_follows(script: Script, outcome: Outcome) {
-  expect Set.of(outcome.order.map(execution => execution.command))
+  expect Set.of(outcome.order.map(execution => execution.command.unstamped()))
     == Set.of(script.cues.map(cue => cue.command))
   var last_answers = List.filled(script.observer_count(), 0s)
   for cue in script.cues {
@@ -390,4 +391,13 @@ test "a night that stalls halfway through its script passes the audit" (seed: u6
     [0, 1, 2].map(replica => Fault { kind: :crash, replica, from: random_span(edit rng, 80ms) })
   outcome = run_night(plan, faults)
   expect outcome.violation is none and outcome.logbook.results.size == outcome.order.size
+}
+
+test "a command is stamped when it's first sent, however often it's resent or late it runs" {
+  script = Script.read("1s ann claim\n2s ann release\n3s bob claim")
+  kind = each(FaultKind.crash, :pause)
+  faults = [0, 1].map(replica => Fault { kind, replica, from: 0s, length: 5s })
+  outcome = run_night(Plan { script, latency: 0s }, faults)
+  stamps = outcome.order.map(execution => execution.command.sent).sorted()
+  expect stamps == [1s, 3s, 5s]
 }
