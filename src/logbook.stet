@@ -1,22 +1,23 @@
 // What comes of executing commands in some order: their results, and the telescope that they leave.
 import ./entries { Command }
-import ./telescope { Action, Observer, Result, Telescope }
+import ./telescope { IdleLimit, Result, Telescope }
 
 pub type Logbook {
+  pub readonly idle_limit: IdleLimit?,
   pub readonly telescope: Telescope = Telescope {},
   pub readonly results: Map<Command, Result> = Map(),  // in execution order
 }
 
-pub fn Logbook.new() -> Logbook {
+pub fn Logbook.new(idle_limit: IdleLimit? = none) -> Logbook {
   claim result.is_of([])
 
-  Logbook {}
+  Logbook { idle_limit }
 }
 
-pub fn Logbook.of(commands: [Command]) -> Logbook {
+pub fn Logbook.of(commands: [Command], idle_limit: IdleLimit? = none) -> Logbook {
   claim if are_distinct(commands) { result.is_of(commands) }
 
-  var logbook = Logbook()
+  var logbook = Logbook(idle_limit)
   for command in commands { logbook.execute(command) }
   logbook
 }
@@ -30,21 +31,23 @@ pub fn Logbook.execute(edit self, command: Command) {
   }
 
   action = command.action else return
-  @results[command] = @telescope.perform(command.client, action)
+  @results[command] = @telescope.perform(command.client, action, command.sent, @idle_limit)
 }
 
 // The telescope as it was after this many commands.
 pub fn Logbook.telescope_at(self, count: Size) -> Telescope {
-  if count >= @results.size { @telescope } else { Logbook.of(@results.keys()[..count]).telescope }
+  if count >= @results.size { return @telescope }
+  Logbook.of(@results.keys()[..count], @idle_limit).telescope
 }
 
 // This is for the claims below, which can't call a method that edits.
-fn performed(before: Telescope, observer: Observer, action: Action) -> (Telescope, Result) {
+fn performed(before: Telescope, command: Command, idle_limit: IdleLimit?) -> (Telescope, Result?) {
   require before.frames < Size.max_items()
   claim never panics
 
+  action = command.action else return (before, none)
   var telescope = before
-  outcome = telescope.perform(observer, action)
+  outcome = telescope.perform(command.client, action, command.sent, idle_limit)
   (telescope, outcome)
 }
 
@@ -55,28 +58,28 @@ pub spec fn are_distinct(commands: [Command]) -> Bool {
 }
 
 // What a new telescope becomes when these commands are performed on it, one after another.
-pub spec fn telescope_after(commands: [Command]) -> Telescope {
+pub spec fn telescope_after(commands: [Command], idle_limit: IdleLimit?) -> Telescope {
   require commands.size <= Size.max_items()
   claim result.frames <= commands.size
 
   last = commands.last() else return Telescope {}
-  before = telescope_after(commands[..commands.size - 1])
-  if last.action is some(action) { performed(before, last.client, action).0 } else { before }
+  performed(telescope_after(commands[..commands.size - 1], idle_limit), last, idle_limit).0
 }
 
-pub spec fn result_at(commands: [Command], at: Int) -> Result? {
+pub spec fn result_at(commands: [Command], at: Int, idle_limit: IdleLimit?) -> Result? {
   require 0 <= at < commands.size <= Size.max_items()
 
-  action = commands[at].action else return none
-  performed(telescope_after(commands[..at]), commands[at].client, action).1
+  performed(telescope_after(commands[..at], idle_limit), commands[at], idle_limit).1
 }
 
 // It has the telescope that these commands leave, the result of each and nothing else.
 pub spec fn Logbook.is_of(self, commands: [Command]) -> Bool {
   opaque
   commands.size <= Size.max_items()
-    and @telescope == telescope_after(commands)
-    and (every at, command in commands { @results.get(command) == result_at(commands, at) })
+    and @telescope == telescope_after(commands, @idle_limit)
+    and (every at, command in commands {
+      @results.get(command) == result_at(commands, at, @idle_limit)
+    })
     and every command, _ in @results { commands.has(command) }
 }
 
@@ -87,7 +90,8 @@ pub spec fn Logbook.frames_among(self, commands: [Command]) -> Int {
 
 pub proof fn counts_frames(logbook: Logbook, commands: [Command], count: Size) {
   require logbook.is_of(commands) and count <= commands.size
-  claim telescope_after(commands[..count]).frames == logbook.frames_among(commands[..count])
+  claim telescope_after(commands[..count], logbook.idle_limit).frames
+    == logbook.frames_among(commands[..count])
   decreases count
 
   if count > 0 { counts_frames(logbook, commands, count - 1) }

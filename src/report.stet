@@ -124,6 +124,7 @@ fn describe_command(script: Script, command: Command) -> Text {
 fn describe_result(script: Script, result: Result) -> Text {
   match result {
     :ok => "ok"
+    :taken_from(holder) => "ok: taken from {script.name_of(holder)}"
     :frame(number, target, filter) =>
       "frame {number}: {script.spell(target)}, filter {script.spell(filter)}"
     :refused(:held_by(holder)) => "refused: held by {script.name_of(holder)}"

@@ -266,7 +266,8 @@ fn Simulation.outcome(self) -> Outcome {
   // Each replica's telescope is what its share of that order gives.
   claim every machine in @machines {
     merge = machine.replica.merge
-    merge.logbook.telescope == telescope_after(commands_of(result.order)[..merge.order.size])
+    merge.logbook.telescope
+      == telescope_after(commands_of(result.order)[..merge.order.size], result.logbook.idle_limit)
   }
 
   // An observer was only ever told the logbook's result.

@@ -240,7 +240,9 @@ pub proof fn one_result(
 
   spec commands = commands_of(run.replicas[id].merge.order)
   claim every at, executed in commands {
-    if executed == command { told == result_at(commands, at) }
+    if executed == command {
+      told == result_at(commands, at, run.replicas[id].merge.logbook.idle_limit)
+    }
   } by {
     one_order(run, leader, id)
     answer_is_in_order(run, leader, command, told, id)
