@@ -19,7 +19,8 @@ data Options {
   logbook: Bool,        // print only the script's logbook
 }
   where not (logbook and summary), "--logbook can't be used with --summary",
-    not logbook or script is not none, "--logbook needs --script"
+    not logbook or script is not none, "--logbook needs --script",
+    plan.idle_limit is none or script is not none, "--idle-limit needs --script"
 
 Options is cli.Cli {
   pause as "--pause WHO@START+LENGTH",

@@ -4,7 +4,7 @@ part one_order
 import ./entries { Command, EntryId, Placement, Side, Value }
 import ./logbook { Logbook }
 import ./logs { Logs, Slot, carries_on }
-import ./telescope { Result }
+import ./telescope { IdleLimit, Result }
 
 // A command that was executed, and the entry that it ran from.
 pub data Execution { command: Command, entry: EntryId, broke_cycle: Bool = false }
@@ -43,10 +43,10 @@ pub spec fn Merge.stands_by(self, earlier: Merge) -> Bool {
   }
 }
 
-pub fn Merge.new() -> Merge {
+pub fn Merge.new(idle_limit: IdleLimit? = none) -> Merge {
   claim every finished: Finished { result.follows(finished) }
 
-  Merge {}
+  Merge { logbook: Logbook(idle_limit) }
 }
 
 pub fn Merge.has_executed(self, command: Command) -> Bool { @executed.has(command) }

@@ -2,7 +2,7 @@
 // own.
 import ./entries { Ballot, Command, EntryId, Placement, ReplicaId, Side, Value, first_ballot }
 import ./takeover { Choice, Report }
-import ./telescope { Result }
+import ./telescope { IdleLimit, Result }
 
 // What a leader asks of every replica, about one entry.
 pub type Request =
@@ -57,4 +57,5 @@ pub data Config {
   replicas: ClusterSize,
   takeover_after: Duration,  // how long a committed entry waits for the other leader
   resend_after: Duration,    // longer than the two round trips that a healthy round takes
+  idle_limit: IdleLimit? = none,
 }

@@ -5,24 +5,26 @@ import ./machine { Fault, FaultKind }
 import ./messages { ClusterSize, Config }
 import ./script { Script }
 import ./span { Span }
+import ./telescope { IdleLimit }
 
 pub type Clients = Int where it >= 1
 pub type Percent = Int where 0 <= it <= 100
 
 // The comments on these fields are the command's help.
 pub data Plan {
-  replicas: ClusterSize = 3,    // how many machines, counting both leaders
-  clients: Clients = 2,         // how many observers share the commands
-  commands: Size = 12,          // how many commands in all
-  gap: Span = 5ms,              // an observer's wait between an answer and its next command
-  latency: Span = 1ms,          // a message takes from half to one and a half times this
-  loss: Percent = 0,            // the percentage of messages that are lost
-  slow_by: Span = 50ms,         // what a slow machine adds to each message
-  chaos: Size = 0,              // how many random faults to add, all of which end
-  takeover_after: Span = 10ms,  // how long a blocked leader waits for the other
-  patience: Span = 60s,         // give up after this long without progress
-  seed: Int = 1,                // the same seed gives the same night
-  script: Script? = none,       // takes the place of clients, commands and gap
+  replicas: ClusterSize = 3,      // how many machines, counting both leaders
+  clients: Clients = 2,           // how many observers share the commands
+  commands: Size = 12,            // how many commands in all
+  gap: Span = 5ms,                // an observer's wait between an answer and its next command
+  latency: Span = 1ms,            // a message takes from half to one and a half times this
+  loss: Percent = 0,              // the percentage of messages that are lost
+  slow_by: Span = 50ms,           // what a slow machine adds to each message
+  chaos: Size = 0,                // how many random faults to add, all of which end
+  takeover_after: Span = 10ms,    // how long a blocked leader waits for the other
+  patience: Span = 60s,           // give up after this long without progress
+  seed: Int = 1,                  // the same seed gives the same night
+  idle_limit: IdleLimit? = none,  // a claim takes the telescope from a holder idle for this long
+  script: Script? = none,         // takes the place of clients, commands and gap
 }
 
 pub Plan is cli.Cli {
@@ -38,6 +40,7 @@ pub fn Plan.config(self) -> Config {
     replicas: @replicas,
     takeover_after: @takeover_after,
     resend_after: max(20ms, @latency * 10),
+    idle_limit: @idle_limit,
   }
 }
 

@@ -21,7 +21,7 @@ pub type Replica {
   id: ReplicaId,
   config: Config,
   pub readonly logs: Logs = Logs(),
-  pub readonly merge: Merge = Merge(),
+  pub readonly merge: Merge,
   leader: Leader? = none,
   heartbeats: Size = 0,
 }
@@ -33,7 +33,9 @@ pub type Replica {
   }
   claim @merge.keeps_to(@logs)
 
-pub fn Replica.new(id: ReplicaId, config: Config) -> Replica { Replica { id, config } }
+pub fn Replica.new(id: ReplicaId, config: Config) -> Replica {
+  Replica { id, config, merge: Merge(config.idle_limit) }
+}
 
 // Takes one input, and returns what has to be done about it. A replica's messages to itself never
 // reach the network, so it has recorded its own reply before anyone else sees a request.

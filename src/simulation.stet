@@ -290,7 +290,7 @@ fn Simulation.outcome(self) -> Outcome {
   })
 
   furthest = records.max_by(record => record.order.size) else panic("a cluster has replicas")
-  logbook = Logbook.of(furthest.order.map(execution => execution.command))
+  logbook = Logbook.of(furthest.order.map(execution => execution.command), @plan.idle_limit)
   spec commands = commands_of(furthest.order)
   prove every machine in @machines {
     commands_of(machine.replica.merge.order) == commands[..machine.replica.merge.order.size]
