@@ -85,3 +85,17 @@ test "each answer has to have the logbook's result" {
   result: Result? = each(:frame(2, Word(1), clear_filter), :ok, none)
   expect audit_logbook(logbook, [], [right, Told { ..right, result }]) == :wrong_result
 }
+
+test "a replica that's behind is compared under the night's idle limit" {
+  claims =
+    List.filled_by(3, client => Command { client, number: 0, action: :claim, sent: client * 1m })
+  logs = Logs()
+  order = claims[..2].map(command => Execution { command, entry: p(1) })
+  (telescope, violation): (Telescope, Violation?) = each(
+    (Telescope { holder: 1, idle_since: 1m }, none),
+    (Telescope { holder: 1, idle_since: 0s }, :wrong_telescope),
+    (Telescope { holder: 0 }, :wrong_telescope),
+  )
+  expect audit_logbook(Logbook.of(claims, idle_limit: 1m), [Record { logs, order, telescope }], [])
+    == violation
+}

@@ -490,3 +490,48 @@ test "--help describes the idle limit" with scenarios {
     expect run_command("--help").stdout.contains("--idle-limit TIME")
   })
 }
+
+test "replicas that catch up long afterward agree on when the limit passed" with scenarios {
+  fault =
+    each("", "--pause follower1@0s+5m", "--crash pilot@30s+5m", "--slow copilot@0s --slow-by 30s")
+  script = """
+    0s ann claim
+    59s bob claim
+    1m cy claim
+    119999ms bob claim
+    """
+  expect_logbook("--idle-limit 1m {fault}", script, exit_code: 0, """
+    ann#1 claim -> ok
+    bob#1 claim -> refused: held by ann
+    cy#1 claim -> ok: taken from ann
+    bob#2 claim -> refused: held by cy
+    Telescope: target none, filter clear, frames 0, held by cy
+    """)
+}
+
+const outage = "--idle-limit 1m --crash pilot@5s+5m --crash copilot@5s+5m"
+
+test "a holder that's catching up on its script after an outage isn't idle" with scenarios {
+  script = """
+    0s ann claim
+    10s ann slew M31
+    20s ann expose
+    5m30s bob claim
+    """
+  expect_logbook(outage, script, exit_code: 0, """
+    ann#1 claim -> ok
+    ann#2 slew M31 -> ok
+    ann#3 expose -> frame 1: M31, filter clear
+    bob#1 claim -> refused: held by ann
+    Telescope: target M31, filter clear, frames 1, held by ann
+    """)
+}
+
+test "a claim that was sent too early is refused, however long an outage holds it up"
+    with scenarios {
+  expect_logbook(outage, "0s ann claim\n10s bob claim\n", exit_code: 0, """
+    ann#1 claim -> ok
+    bob#1 claim -> refused: held by ann
+    Telescope: target none, filter clear, frames 0, held by ann
+    """)
+}
