@@ -12,6 +12,7 @@ pub type Script {
   observers: Map<Text, List<Size>> = Map(),  // where each one's commands are in `cues`
   words: Set<Text> = Set.of(["clear"]),
 }
+  claim every cue in @cues { cue.command.sent == 0s }
 
 pub table Mistake | message: LogLine {
   not_utf8        | "it isn't UTF-8"
@@ -78,7 +79,7 @@ pub fn Script.observer_count(self) -> Size { @observers.size }
 
 // One of an observer's commands, counting from 0. Returns none after its last.
 pub fn Script.cue(self, observer: Observer, number: Size) -> Cue? {
-  claim if result is some(cue) { @commands().has(cue.command) }
+  claim if result is some(cue) { @commands().has(cue.command) and cue.command.sent == 0s }
 
   @cues[try @observers.value_at(observer).get(number)]
 }

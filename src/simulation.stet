@@ -50,6 +50,7 @@ type Simulation {
   machines: List<Machine>,
   agenda: Agenda<Event> = Agenda.new(),
   trips: Map<Command, Trip> = Map(),
+  sent: ProofOnly<SpecSet<Command>> = proof_only(SpecSet<Command>()),  // with their stamps
   answered: List<Command> = [],
   told: List<Told> = [],  // every answer to a scripted command, repeats included
   faults: List<Fault> = [],
@@ -65,18 +66,29 @@ type Simulation {
   claim every told in @told {
     any leader in 0..@machines.size { was_given(@machines, leader, told) }
   }
-  claim keep_to_script(@plan, @machines)
-  claim every event in @agenda.events() { is_scripted_event(@plan, event) }
+  claim every machine in @machines { machine.replica.merge.logbook.idle_limit == @plan.idle_limit }
+  claim every command: Command {
+    if @sent.has(command) { is_stamped(@plan, @trips, command) }
+  }
+  claim keep_to_sent(@sent, @machines)
+  claim every event in @agenda.events() { is_planned_event(@plan, @sent, event) }
 
 pub fn run_night(plan: Plan, faults: [Fault] = []) -> Outcome {
   require faults.all(fault => fault.replica < plan.replicas)
 
   // Only the script's commands are executed, each as it was read and at most once.
   claim if plan.script is some(script) {
-    every execution in result.order { script.commands().has(execution.command) }
+    every execution in result.order { script.commands().has(execution.command.unstamped()) }
   }
 
-  claim are_distinct(commands_of(result.order)) and result.logbook.is_of(commands_of(result.order))
+  claim are_distinct(result.order.map(execution => execution.command.unstamped()))
+
+  // The logbook is what the order gives, with the plan's idle limit and the times of sending.
+  claim result.logbook.is_of(commands_of(result.order))
+    and result.logbook.idle_limit == plan.idle_limit
+  claim every execution in result.order {
+    result.trips.get(execution.command.unstamped())?.sent == execution.command.sent
+  }
 
   var night = Simulation(plan, faults)
   while not night.is_finished() {
@@ -133,7 +145,7 @@ fn Simulation.is_done(self, machine: Machine) -> Bool {
 }
 
 fn Simulation.handle(edit self, event: Event) {
-  proved require is_genuine_event(@machines, event) and is_scripted_event(@plan, event)
+  proved require is_genuine_event(@machines, event) and is_planned_event(@plan, @sent, event)
 
   match event {
     :submit(command) => @submit(command)
@@ -160,7 +172,7 @@ fn Simulation.end(edit self, fault: Fault) {
   inputs = @machines[fault.replica].end(fault)
   for input in inputs {
     invariant every waited in inputs {
-      is_genuine(@machines, fault.replica, waited) and is_scripted(@plan, waited)
+      is_genuine(@machines, fault.replica, waited) and was_sent(@sent, waited)
     }
 
     @run_replica(fault.replica, input)
@@ -168,14 +180,11 @@ fn Simulation.end(edit self, fault: Fault) {
 }
 
 fn Simulation.run_replica(edit self, id: ReplicaId, input: Input) {
-  proved require is_genuine(@machines, id, input) and is_scripted(@plan, input)
+  proved require is_genuine(@machines, id, input) and was_sent(@sent, input)
   claim have_moved_on(old @machines, @machines)
 
   executed = @machines[id].replica.merge.order.size
-  proof if @plan.script is some(script) {
-    passes_on_only(world_of(replicas_of(@machines)), id, input, script.commands())
-  }
-
+  proof passes_on_only(world_of(replicas_of(@machines)), id, input, @sent)
   outputs = @machines[id].receive(input)
   proof machines_stay_sound(old @machines, @machines, id, outputs)
   for output in outputs {
@@ -193,7 +202,7 @@ fn Simulation.run_replica(edit self, id: ReplicaId, input: Input) {
 
 // Each message takes its own time, so one can overtake another.
 fn Simulation.transmit(edit self, take event: Event, lag: Duration) {
-  proved require is_genuine_event(@machines, event) and is_scripted_event(@plan, event)
+  proved require is_genuine_event(@machines, event) and is_planned_event(@plan, @sent, event)
 
   if @rng.below(100) < @plan.loss { return }
   @agenda.add(@plan.latency / 2 + random_span(edit @rng, @plan.latency) + lag, event)
@@ -206,11 +215,12 @@ fn Simulation.lag(self, id: ReplicaId) -> Duration {
 // A client sends its command to both leaders, again and again until one of them answers. Every copy
 // has the same stamp, or the replicas would take it for another command.
 fn Simulation.submit(edit self, command: Command) {
-  proved require is_scripted(@plan, :command(command))
+  proved require is_planned(@plan, command)
 
   trip = @trips.get_or_insert(command, Trip { sent: @agenda.now })
   if trip.answer is not none { return }
   stamped = Command { ..command, sent: trip.sent }
+  @sent = proof_only(@sent.with_key(stamped))
   for side in Side.all {
     @transmit(:arrive(side.replica(), :command(stamped)), @lag(side.replica()))
   }
@@ -238,14 +248,14 @@ fn Simulation.on_answer(edit self, told: Told, leader: ReplicaId) {
 
 // A scripted command is sent at its time, or at once if that has passed.
 fn Simulation.plan_cue(edit self, next: Cue?) {
-  proved require if next is some(cue) { is_scripted(@plan, :command(cue.command)) }
+  proved require if next is some(cue) { is_planned(@plan, cue.command) }
 
   cue = next else return
   @plan_command(max(cue.at - @agenda.now, 0s), cue.command)
 }
 
 fn Simulation.plan_command(edit self, wait: Duration, command: Command) {
-  proved require is_scripted(@plan, :command(command))
+  proved require is_planned(@plan, command)
 
   @agenda.add(wait, :submit(command))
   @stay_busy_for(wait)
@@ -267,7 +277,7 @@ fn Simulation.outcome(self) -> Outcome {
   claim every machine in @machines {
     merge = machine.replica.merge
     merge.logbook.telescope
-      == telescope_after(commands_of(result.order)[..merge.order.size], result.logbook.idle_limit)
+      == telescope_after(commands_of(result.order)[..merge.order.size], @plan.idle_limit)
   }
 
   // An observer was only ever told the logbook's result.
@@ -275,14 +285,13 @@ fn Simulation.outcome(self) -> Outcome {
 
   // The logbook is what that order gives.
   claim are_distinct(commands_of(result.order)) and result.logbook.is_of(commands_of(result.order))
+  claim result.logbook.idle_limit == @plan.idle_limit
 
-  // It has nothing but the script's commands.
-  claim if @plan.script is some(script) {
-    every execution in result.order { script.commands().has(execution.command) }
-  }
+  // It has nothing but planned commands, each with the time when it was first sent.
+  claim every execution in result.order { is_stamped(@plan, result.trips, execution.command) }
 
   proof orders_match(replicas_of(@machines))
-  proof if @plan.script is some(script) { executes_only(replicas_of(@machines), script.commands()) }
+  proof executes_only(replicas_of(@machines), @sent)
   records = @machines.map(machine => Record {
     logs: machine.replica.logs,
     order: machine.replica.merge.order,

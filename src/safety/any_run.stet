@@ -12,11 +12,13 @@ import ./world { World, backing_outlasts_logs, backing_outlasts_world, decision_
 pub data Deed { author: ReplicaId, output: Output }
 
 pub type Run {
+  pub readonly config: Config,
   pub readonly replicas: List<Replica>,
   pub readonly deeds: List<Deed> = [],
   pub readonly sent: Set<Command> = Set(),  // by observers
 }
   claim is_sound(@replicas)
+  claim every replica in @replicas { replica.merge.logbook.idle_limit == @config.idle_limit }
   claim every deed in @deeds { is_true_deed(@replicas, deed) }
   claim all_vote_within(world_of(@replicas), SpecSet.of(@sent.keys()))
 
@@ -43,7 +45,7 @@ pub fn Run.new(config: Config) -> Run {
   claim result.replicas.size == config.replicas
 
   replicas = List.filled_by(config.replicas, id => Replica(id, config))
-  Run { replicas }
+  Run { config, replicas }
 }
 
 pub proof fn starts_sound(replicas: [Replica]) {

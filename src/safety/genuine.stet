@@ -30,6 +30,7 @@ proof fn told_is_in_logbook(
   logbook: Logbook,
 ) {
   require was_given(machines, leader, told) and logbook.is_of(commands)
+  require machines[leader].replica.merge.logbook.idle_limit == logbook.idle_limit
   require commands_of(machines[leader].replica.merge.order).is_prefix_of(commands)
   claim told.result == logbook.results.get(told.command)
 }
@@ -63,24 +64,32 @@ proof fn machines_stay_sound(was: [Machine], now: [Machine], id: ReplicaId, out:
   }
 }
 
-// A scripted night only passes the script's commands around.
-spec fn is_scripted(plan: Plan, input: Input) -> Bool {
-  if plan.script is some(script) and input is :command(command) { script.commands().has(command) }
+// A command that's yet to be stamped. In a scripted night, it's one of the script's.
+spec fn is_planned(plan: Plan, command: Command) -> Bool {
+  command.sent == 0s and if plan.script is some(script) { script.commands().has(command) }
 }
 
-spec fn is_scripted_event(plan: Plan, event: Event) -> Bool {
+// A planned command only ever gets one stamp, which is the time when its trip began.
+spec fn is_stamped(plan: Plan, trips: Map<Command, Trip>, command: Command) -> Bool {
+  is_planned(plan, command.unstamped()) and trips.get(command.unstamped())?.sent == command.sent
+}
+
+// A night only passes around the commands that its clients have sent.
+spec fn was_sent(sent: SpecSet<Command>, input: Input) -> Bool {
+  if input is :command(command) { sent.has(command) }
+}
+
+spec fn is_planned_event(plan: Plan, sent: SpecSet<Command>, event: Event) -> Bool {
   match event {
-    :submit(command) => is_scripted(plan, :command(command))
-    :arrive(_, input) => is_scripted(plan, input)
+    :submit(command) => is_planned(plan, command)
+    :arrive(_, input) => was_sent(sent, input)
     :answer(_, _) | :ring(_, _, _) | :begin(_) | :end(_) => true
   }
 }
 
-spec fn keep_to_script(plan: Plan, machines: [Machine]) -> Bool {
-  if plan.script is some(script) {
-    every machine in machines {
-      votes_within(machine.replica.logs, script.commands())
-        and every input in machine.waiting { is_scripted(plan, input) }
-    }
+spec fn keep_to_sent(sent: SpecSet<Command>, machines: [Machine]) -> Bool {
+  every machine in machines {
+    votes_within(machine.replica.logs, sent)
+      and every input in machine.waiting { was_sent(sent, input) }
   }
 }

@@ -240,9 +240,7 @@ pub proof fn one_result(
 
   spec commands = commands_of(run.replicas[id].merge.order)
   claim every at, executed in commands {
-    if executed == command {
-      told == result_at(commands, at, run.replicas[id].merge.logbook.idle_limit)
-    }
+    if executed == command { told == result_at(commands, at, run.config.idle_limit) }
   } by {
     one_order(run, leader, id)
     answer_is_in_order(run, leader, command, told, id)
