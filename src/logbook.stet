@@ -1,6 +1,6 @@
 // What comes of executing commands in some order: their results, and the telescope that they leave.
 import ./entries { Command }
-import ./telescope { IdleLimit, Result, Telescope }
+import ./telescope { IdleLimit, Observer, Result, Telescope }
 
 pub type Logbook {
   pub readonly idle_limit: IdleLimit?,
@@ -95,4 +95,24 @@ pub proof fn counts_frames(logbook: Logbook, commands: [Command], count: Size) {
   decreases count
 
   if count > 0 { counts_frames(logbook, commands, count - 1) }
+}
+
+// When an observer sent the last of its commands among these.
+pub spec fn last_sent(commands: [Command], observer: Observer) -> Duration? {
+  last = commands.last() else return none
+  if last.client == observer and last.action is not none { return last.sent }
+  last_sent(commands[..commands.size - 1], observer)
+}
+
+pub proof fn idles_from_last_command(commands: [Command], idle_limit: IdleLimit?) {
+  require commands.size <= Size.max_items()
+
+  spec telescope = telescope_after(commands, idle_limit)
+  claim if telescope.holder is some(holder) { last_sent(commands, holder) == telescope.idle_since }
+
+  decreases commands.size
+
+  if commands.size > 0 {
+    idles_from_last_command(commands[..commands.size - 1], idle_limit)
+  }
 }

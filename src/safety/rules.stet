@@ -1,10 +1,10 @@
 // The rules that hold in any run, with no further conditions. Start here to see what's proved.
 import ../entries { Ballot, Command, EntryId, Placement, ReplicaId, Value }
-import ../logbook { counts_frames, result_at }
+import ../logbook { counts_frames, idles_from_last_command, last_sent, result_at, telescope_after }
 import ../logs { Acceptance }
 import ../merge { commands_of, has_run, only_cycles_are_broken, pilot_goes_first }
 import ../messages { Request }
-import ../telescope { Result }
+import ../telescope { Observer, Result }
 import ./any_run { Deed, Run, world_of }
 import ./finish { final_value, finished_of, follows_world, orders_match }
 import ./origins { executes_only }
@@ -259,6 +259,31 @@ pub proof fn frames_count_up(run: Run, id: ReplicaId, position: Size) {
   }
 
   counts_frames(logbook, commands, position)
+}
+
+// A holder only loses the telescope by releasing it, or to a claim that was sent at least the idle
+// limit after the holder's last command. Such a claim always takes it, and names the holder.
+pub proof fn only_idle_holders_lose_it(run: Run, id: ReplicaId, position: Size, holder: Observer) {
+  require id < run.replicas.size and position < run.replicas[id].merge.order.size
+
+  spec commands = commands_of(run.replicas[id].merge.order)
+  spec idle_limit = run.config.idle_limit
+
+  require telescope_after(commands[..position], idle_limit).holder == holder
+
+  spec command = commands[position]
+  spec is_released = command.client == holder and command.action == :release
+  spec is_taken = command.client != holder
+    and command.action == :claim
+    and idle_limit is some(limit)
+    and last_sent(commands[..position], holder) is some(last)
+    and command.sent - last >= limit
+
+  claim (telescope_after(commands[..=position], idle_limit).holder != holder)
+    == (is_released or is_taken)
+  claim (run.replicas[id].merge.logbook.results.get(command) == :taken_from(holder)) == is_taken
+
+  idles_from_last_command(commands[..position], idle_limit)
 }
 
 // A replica only executes commands that an observer sent, with the actions that they were sent
