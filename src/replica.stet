@@ -81,6 +81,13 @@ pub fn Replica.handle(edit self, input: Input) -> List<Output> {
       next_step(was, self, world, outputs, out, inputs.items())
     }
 
+    // Most inputs lead to no message to itself, and then there's nothing to sort out.
+    if outputs.is_empty()
+        and inputs.is_empty()
+        and not out.any(output => output is :send(to, _) and to == @id) {
+      return out
+    }
+
     for output in out {
       if output is :send(to, message) and to == @id {
         inputs.push_back(:message(@id, message))
