@@ -64,7 +64,7 @@ can exceed it even if they don't overlap, since the first may not have caught up
 
 The program exits with 0 if the night finished, 1 if it stalled or the report couldn't be written, 2
 for a wrong option or script, 3 if the audit at its end found a broken rule and 102 if memory ran
-out. A million commands on three replicas take about 9 seconds and 1 GB, or 15 seconds and 2 GB from
+out. A million commands on three replicas take about 9 seconds and 1.5 GB, or 15 seconds and 2 GB from
 a script. Each simulated day takes about 5 seconds, even if it's idle.
 
 ## Rehearsing a night
@@ -93,20 +93,49 @@ is ASCII letters and digits. Observers' lines may mix, but one observer's times 
 
 | Action | What it does |
 |-|-|
-| `claim` | Makes this observer the holder, unless another is. Only the holder may do the rest. |
+| `claim` | Makes this observer the holder, unless another is and hasn't been idle for `--idle-limit`. Only the holder may do the rest. |
 | `release` | Leaves no holder, and keeps the target and the filter. |
 | `slew TARGET`, `filter NAME` | Sets it, to any one word. |
 | `expose` | Takes the night's next frame, if there's a target. |
 
-A refused command changes nothing, but counts as executed and answered. Commands that no replica
-executed come last in the logbook, as `not run`. `--logbook` prints just the logbook. Otherwise it's
-a section of the report, unless you ask for `--summary`.
+A refused command changes nothing but its sender's idle time, and counts as executed and answered.
+Commands that no replica executed come last in the logbook, as `not run`. `--logbook` prints just the
+logbook. Otherwise it's a section of the report, unless you ask for `--summary`.
 
 A command is sent at its time, or when its observer's previous command is answered, if that's later.
 So a stall holds later commands back without adding to their delays, and the summary also gives the
 `lateness`, which runs from a command's scripted time to its first answer. The 25ms bound is on
 delays. Every fault works as it does without a script, except that those of `--chaos` begin within
 20ms of some command's time.
+
+### Taking an idle telescope
+
+With `--idle-limit TIME`, another observer's `claim` takes the telescope once its holder has been
+idle for at least that long. The option needs `--script`, and a time above zero. Without it, a
+holder keeps the telescope until it releases it.
+
+    $ cat night.txt
+    0s  ann claim
+    1m  ann slew M31
+    20m bob claim
+    40m bob claim
+    41m bob expose
+
+    $ tmp/main --script night.txt --logbook --idle-limit 30m
+    ann#1 claim -> ok
+    ann#2 slew M31 -> ok
+    bob#1 claim -> refused: held by ann
+    bob#2 claim -> ok: taken from ann
+    bob#3 expose -> frame 1: M31, filter clear
+    Telescope: target M31, filter clear, frames 1, held by bob
+
+Each of the holder's commands starts its idle time again, even a refused one, and so does the `claim`
+that made it the holder. An idle holder loses nothing until somebody claims, and no other action takes
+the telescope. Taking it keeps its target, filter and frames.
+
+A command carries the time when it was first sent, which is the report's `sent`, so replicas agree
+however late they execute it. Idle time runs from the holder's last command before the `claim` in the
+execution order, to the `claim`. So a holder that's kept waiting by an outage can count as idle.
 
 ## The code
 
@@ -150,21 +179,28 @@ restart any number of times.
   carries the result that its command has at its place in the order, whichever leader sends it and
   however often.
 - **Only the holder moves the telescope, changes its filter, exposes or releases it.** An action is
-  only refused for the reason that's given, and then changes nothing. Otherwise it does just what the
-  table says.
+  only refused for the reason that's given, and then changes nothing but the holder's idle time.
+  Otherwise it does just what the table says.
+- **The telescope is only taken by a `claim`, and only from a holder who has been idle for the
+  limit.** That's measured between the times that the claim and the holder's last command before it
+  in the order carry. Such a claim always succeeds, and names that holder. With no limit, a holder
+  only loses the telescope by releasing it.
 - **Only commands that an observer sent are executed,** with the actions that they were sent with.
   No frame number is repeated or skipped.
 
 The simulator is proved to keep the same invariant, and every replica in a night has executed the
 start of the order that's passed to the report. A scripted night executes only the commands that were
-read from its script, each at most once. The logbook that's passed to the report has the results and
-the telescope that this order gives, and each answer that's recorded for the audit has the logbook's
+read from its script, each at most once, and each carries the sending time that's passed to the
+report. The logbook that's passed to the report has the results and the telescope that this order
+gives under the night's idle limit, and each answer that's recorded for the audit has the logbook's
 result. If the report can be printed, the exit code is 3 exactly when the audit found a broken rule.
 
 **Where the proofs stop.** They take it that no message or timer is made up or altered, that a
 replica handles each input whole before it can crash, and that its logs, its order, its telescope and
-its results survive the crash. They say that nothing wrong happens, and not that anything happens:
-replicas that sent nothing would pass. Apart from the one above, they don't rule out a panic.
+its results survive the crash. All replicas have the same idle limit, and a command that's resent
+with another time is another command, which the simulator is proved never to do. They say that
+nothing wrong happens, and not that anything happens: replicas that sent nothing would pass. Apart
+from the one above, they don't rule out a panic.
 
 ## What's only tested or checked
 
@@ -180,7 +216,8 @@ replicas that sent nothing would pass. Apart from the one above, they don't rule
 - That a command never runs before one that had been answered by the time it was sent.
 - That a script is read as it was written, that each command is sent when it should be, and that the
   logbook's lines are in order and worded rightly. Logbooks of up to 100,000 commands are compared
-  with a plain model of the telescope.
+  with a plain model of the telescope, with and without an idle limit.
+- That `--idle-limit` is read rightly, and that the time a command carries is when it was first sent.
 - That the faults do what the table says, and that the audit and the report are right.
 
 At the end of every night, the audit checks the replicas again, without relying on the proofs: that
