@@ -156,51 +156,67 @@ These hold for the code that the program runs, in every run of a cluster of any 
 may lose, delay, repeat and reorder messages, timers may fire at any time, and any replica may
 restart any number of times.
 
+The order:
+
 - **Every replica executes commands in the same order, and none twice.** A command only runs from an
   entry that has committed it.
 - **The pilot wins every cycle, of any length.** A copilot entry never runs before the commands of
   the pilot entries that it depends on. A pilot entry only runs ahead of a copilot entry if that
   one, or an earlier one in its log, depends on it.
-- **A takeover never changes an entry that may have committed.** An entry is decided once a majority
-  has accepted a value under one ballot, or its owner has counted a majority on the fast path. From
-  then on, even if nobody else knows, later ballots only ask for that value and no other commits.
-- Every commit had such a majority. An entry commits one value, which is the command that its owner
-  proposed or a no-op.
-- A ballot has one leader, which makes one proposal and asks for one value, even after a restart.
-  Rebuilding its rounds after a restart can't panic.
-- A replica's reply says what it has just recorded. Unless it answers with a commit, it refuses a
-  request exactly when the ballot is below its promise. It never takes back what it executed, voted,
-  promised or committed.
-- A command is only answered by a replica that has executed it, so no replica can get past its place
-  in the order without executing it.
-- A merge stops only where it has to wait for a commit. A takeover that has a majority's reports
-  only has to put off its choice while one of its leader's own entries is unfinished.
-- **Replicas that have executed equally many commands have identical telescopes.** Every answer
-  carries the result that its command has at its place in the order, whichever leader sends it and
-  however often.
-- **Only the holder moves the telescope, changes its filter, exposes or releases it.** An action is
-  only refused for the reason that's given, and then changes nothing but the holder's idle time.
-  Otherwise it does just what the table says.
-- **The telescope is only taken by a `claim`, and only from a holder who has been idle for the
-  limit.** That's measured between the times that the claim and the holder's last command before it
-  in the order carry. Such a claim always succeeds, and names that holder. With no limit, a holder
-  only loses the telescope by releasing it.
+- **A takeover never changes an entry that may have committed.** An entry is settled once a majority
+  has accepted one value in one attempt, or its leader has counted a majority for its first proposal.
+  From then on no other value can commit, even if no other replica knows of it yet.
+- An entry only commits once it's settled, and only ever with one value: the command that its leader
+  proposed, or a no-op.
 - **Only commands that an observer sent are executed,** with the actions that they were sent with.
-  No frame number is repeated or skipped.
+- A command is only answered once it has been executed, and no replica can skip it afterward.
 
-The simulator is proved to keep the same invariant, and every replica in a night has executed the
-start of the order that's passed to the report. A scripted night executes only the commands that were
-read from its script, each at most once, and each carries the sending time that's passed to the
-report. The logbook that's passed to the report has the results and the telescope that this order
-gives under the night's idle limit, and each answer that's recorded for the audit has the logbook's
-result. If the report can be printed, the exit code is 3 exactly when the audit found a broken rule.
+The telescope:
 
-**Where the proofs stop.** They take it that no message or timer is made up or altered, that a
-replica handles each input whole before it can crash, and that its logs, its order, its telescope and
-its results survive the crash. All replicas have the same idle limit, and a command that's resent
-with another time is another command, which the simulator is proved never to do. They say that
-nothing wrong happens, and not that anything happens: replicas that sent nothing would pass. Apart
-from the one above, they don't rule out a panic.
+- **Replicas that have executed equally many commands have identical telescopes.** A command's
+  result follows from its place in the order, whichever leader answers it and however often.
+- **Only the holder moves the telescope, changes its filter, exposes or releases it.** Each action
+  does just what the table of actions says. A refusal gives a true reason, and changes nothing but
+  the holder's idle time. No frame number is repeated or skipped.
+- **The telescope is only taken by a `claim`, and only from a holder who has been idle for the
+  limit.** The proof counts idle time from the sending of the holder's last *executed* command to the
+  sending of the claim. Commands that are still waiting to run don't count, so an outage can cost a
+  busy holder the telescope. Once the limit has passed, a claim always succeeds and names the holder.
+  With no limit, a holder only loses the telescope by releasing it.
+
+Each replica:
+
+- It never takes back what it executed, voted, promised or committed, and its replies say what it
+  has recorded.
+- Each attempt to commit an entry has a number, called its ballot. A ballot has one leader, which
+  makes one proposal and asks for one value, even after a restart. Unless a replica knows that the
+  entry has committed, it refuses a request exactly when it has promised a higher ballot.
+- Once it starts executing, it goes on until it has to wait for a commit. A takeover that has heard
+  from a majority can always choose a value, unless one of its leader's own entries is unfinished.
+- After a restart, a leader can pick up each of its unfinished entries without a panic.
+
+A simulated night:
+
+- The simulator keeps the conditions that the rules above rest on. The night has one order, and each
+  replica has executed all of it or its beginning.
+- A scripted night executes only the commands that were read from its script, each at most once.
+  Idle time is measured by the sending times that the night records.
+- The logbook has the results and the telescope that this order gives under the night's idle limit.
+  Every answer that the audit looks at has the logbook's result.
+- If the report can be printed, the exit code is 3 exactly when the audit found a broken rule.
+
+**Where the proofs stop.** They say that nothing wrong happens, and not that anything happens:
+replicas that sent nothing would pass. So it isn't proved that a night finishes, or that an answered
+command reaches every replica. Reading the script and the options, and printing the report and the
+logbook, are only tested. Apart from the one above, panics aren't ruled out.
+
+The proofs assume that:
+
+- No message or timer is made up or altered.
+- A replica handles each input whole before it can crash, and its logs, its order, its telescope and
+  its results survive the crash.
+- All replicas have the same idle limit.
+- A resent command keeps its first sending time. With another, it would count as a new command.
 
 ## What's only tested or checked
 
