@@ -44,3 +44,59 @@ README.md or NOTES.md names the first three, so I don't count them as bugs. The 
 4. **A carriage return with no line feed after it doesn't end a line.** Only LF and CRLF were asked
    for. But a script with CR endings whose first line is a comment runs as an empty night, with exit
    code 0. And a last line of `1s ann slew M31` and a lone CR keeps the CR in the target's name.
+
+## 2027-01-09, of 62034bc: one bug
+
+### What I tried
+I looked where the review above didn't.
+- 60,000 random nights on 3 to 8 replicas, with latencies from 0 to 200ms and takeover timeouts from
+  0 to 20s. Each finished report's rows, takeovers, counts and percentiles agreed with each other.
+  13 stalled, all with a latency of 200ms, and I didn't follow those up.
+- 20,000 of those nights on the program as it was before `--idle-limit`. All printed the same.
+- About 30,000 nights in which a leader fails just as a slow spell or an outage of the majority ends.
+  These found the bug.
+- 900 nights of up to 30,000 observers, with faults and loss. All finished, the slowest in 37 seconds.
+- Ten-hour scripts with long outages, options at their extremes or given twice, odd times, and names
+  such as `nobody` and `none`. README.md's first example prints what it shows.
+
+### Bug: a night can stall with a healthy leader and a healthy majority
+It happens when one leader fails at the end of a long stretch in which commits were held up. Here the
+followers are slow for a minute, and then the pilot crashes:
+
+    tmp/main --replicas 5 --seed 59 --slow-by 10s --slow follower1@0s+1m --slow follower2@0s+1m \
+      --slow follower3@0s+1m --crash pilot@1m
+
+**The right answer** is 12 of 12 answered, and exit code 0. From 1m on, the copilot and all three
+followers are up and at full speed, and nothing is lost. NOTES.md says that one leader and a majority
+are enough to go on, and its rule 8 says that the leaders then never keep each other from finishing.
+The same night finishes by 60.4s if the pilot crashes at 1s, or never. It even finishes at 61.1s with
+one more fault, `--crash copilot@61s+1ms`.
+
+**The program** answers 0 of 12, prints `Stalled, and gave up at 120000.0ms` and exits with 1. So it
+does with `--pause pilot@1m` in place of the crash, and with seed 64, the only other of the first 100.
+With `--patience 1h` it finishes at 132.8s, so the four healthy machines execute nothing for over 70s.
+
+It doesn't take a slow machine. This also answers 0 of 12 and exits with 1, a minute after the
+followers are back. With `--crash copilot@3h` instead, it finishes within 3s of their return.
+
+    tmp/main --replicas 5 --seed 330 --latency 20ms --crash follower1@60ms+4h \
+      --crash follower2@60ms+4h --crash follower3@60ms+4h --crash copilot@4h
+
+At the default latency I saw no outage end in a stall, but one of 8 hours cost a further 31s, and one
+of 36 hours a further 70s. NOTES.md does say that an outbid leader waits longer each time. I count
+this as a bug because it doesn't say that the wait may stall a cluster that has recovered.
+
+### A gap for the owner to decide
+**After an outage, different observers' commands can run in another order than they were sent in,
+even minutes apart.** This is akin to gap 1 above, but needs no `--idle-limit`. README.md only
+promises that a command runs after those that had been answered when it was sent.
+
+    0s  ann claim
+    0s  ann slew M31
+    10m ann release
+    11m bob claim
+    11m bob expose
+
+With `--crash pilot@9m+4m --crash copilot@9m+4m --seed 3`, bob's claim runs before ann's release and
+is refused. He gets no frame, nobody holds the telescope, and the exit code is 0. With seeds 1, 2 and
+4 he gets his frame. Should commands that waited out an outage run in the order they were sent?
