@@ -535,3 +535,66 @@ test "a claim that was sent too early is refused, however long an outage holds i
     Telescope: target none, filter clear, frames 0, held by ann
     """)
 }
+
+test "a holder whose command waited for the leaders keeps the telescope" with scenarios {
+  options = "--idle-limit 30m --crash pilot@28m+4m --crash copilot@28m+4m --seed 2"
+  script = """
+    0s ann claim
+    0s ann slew M31
+    29m ann expose
+    31m bob claim
+    33m ann expose
+    """
+  expect_logbook(options, script, exit_code: 0, """
+    ann#1 claim -> ok
+    ann#2 slew M31 -> ok
+    ann#3 expose -> frame 1: M31, filter clear
+    bob#1 claim -> refused: held by ann
+    ann#4 expose -> frame 2: M31, filter clear
+    Telescope: target M31, filter clear, frames 2, held by ann
+    """)
+}
+
+test "a release that waited for the leaders runs before a later claim" with scenarios {
+  options = "--crash pilot@9m+4m --crash copilot@9m+4m --seed 3"
+  script = """
+    0s ann claim
+    0s ann slew M31
+    10m ann release
+    11m bob claim
+    11m bob expose
+    """
+  expect_logbook(options, script, exit_code: 0, """
+    ann#1 claim -> ok
+    ann#2 slew M31 -> ok
+    ann#3 release -> ok
+    bob#1 claim -> ok
+    bob#2 expose -> frame 1: M31, filter clear
+    Telescope: target M31, filter clear, frames 1, held by bob
+    """)
+}
+
+test "a command that's sent just as the only leader returns doesn't jump the queue" with scenarios {
+  options = "--idle-limit 10s --replicas 5 --pause pilot@5s --crash copilot@5s+25s"
+  script = """
+    0s ann claim
+    1s ann slew M42
+    30s eve claim
+    25s dee claim
+    22s cy claim
+    12s bob claim
+    8s ann expose
+    31s cy expose
+    """
+  expect_logbook(options, script, exit_code: 0, """
+    ann#1 claim -> ok
+    ann#2 slew M42 -> ok
+    ann#3 expose -> frame 1: M42, filter clear
+    bob#1 claim -> refused: held by ann
+    cy#1 claim -> ok: taken from ann
+    dee#1 claim -> refused: held by cy
+    eve#1 claim -> refused: held by cy
+    cy#2 expose -> frame 2: M42, filter clear
+    Telescope: target M42, filter clear, frames 2, held by cy
+    """)
+}
