@@ -457,3 +457,92 @@ test "of two claims at one instant, only one takes an idle telescope" (seed: Int
   expect_complete(plan, outcome)
   expect expect_taken_when_idle(outcome, 1s) == 1
 }
+
+// Keeps a machine out for the whole of a stretch, by crashes and pauses that overlap or touch.
+fn absence(
+  replica: ReplicaId,
+  from: Duration,
+  until: Duration?,
+  edit rng: random.Rng,
+) -> List<Fault> {
+  kinds = [FaultKind.crash, :pause]
+  end = until else return [Fault { kind: kinds[rng.below(2)], replica, from }]
+  var faults = List<Fault>(), covered = from
+  for left in reverse 0..rng.between(1, 3) {
+    start = if rng.chance(0.5) { covered } else { from + random_span(edit rng, covered - from) }
+    covered = if left == 0 { end } else { covered + random_span(edit rng, end - covered) }
+    faults.push(Fault { kind: kinds[rng.below(2)], replica, from: start, length: covered - start })
+  }
+
+  faults
+}
+
+// From nothing to longer than any timer, with each scale as likely as the next.
+fn any_span(edit rng: random.Rng) -> Duration {
+  random_span(edit rng, [0s, 3ms, 10ms, 30ms, 100ms, 1s][rng.below(6)])
+}
+
+// Both leaders are out from `from` until `until`, when one or both return. Any follower may be out
+// too, but a majority is up from then on.
+fn leaderless(
+  replicas: Size,
+  from: Duration,
+  until: Duration,
+  edit rng: random.Rng,
+) -> List<Fault> {
+  first = rng.below(2)
+  everyone: List<ReplicaId> = List.filled_by(replicas, id => id)
+  late = [1 - first] + rng.sample(everyone[2..], rng.between(0, (replicas - 1) / 2 - 1))
+  var faults = List<Fault>()
+  for id in everyone {
+    if id >= 2 and rng.chance(0.5) { continue }
+    back: Duration? = if not late.has(id) {
+      until
+    } else if rng.chance(0.25) {
+      none
+    } else {
+      until + any_span(edit rng)
+    }
+
+    faults.append(absence(id, max(from - any_span(edit rng), 0s), back, edit rng))
+  }
+
+  faults
+}
+
+// Observers who each begin near one of these times, and send a few commands in a row.
+fn script_around(times: [Duration], edit rng: random.Rng) -> Script {
+  var text = ""
+  for observer in 0..rng.between(2, 12) {
+    near = times[rng.below(times.size)]
+    at = max(near + any_span(edit rng) * [-1, 1][rng.below(2)], 0s)
+    text.add("{at} o{observer} claim\n".repeat(rng.between(1, 3)))
+  }
+
+  Script.read(text)
+}
+
+type UpToNine = Size where 3 <= it <= 9
+
+test "a command that's first sent while both leaders are out runs before all that are sent later" (
+  seed: u64,
+  replicas: UpToNine,
+) {
+  set_time_limit(120s)
+  var rng = random.new(seed)
+  for _ in 0..5 {
+    from = any_span(edit rng)
+    until = from + any_span(edit rng)
+    script = script_around([from, until], edit rng)
+    plan = Plan { seed: rng.below(1_000_000), replicas, script }
+    outcome = run_night(plan, leaderless(replicas, from, until, edit rng))
+    expect_complete(plan, outcome)
+
+    var latest_sent = 0s
+    for execution in outcome.order {
+      sent = outcome.trips[execution.command.unstamped()].sent
+      if from <= sent <= until { expect latest_sent <= sent + 2ms }
+      latest_sent = max(latest_sent, sent)
+    }
+  }
+}
