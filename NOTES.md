@@ -26,6 +26,8 @@
     repeated or skipped.
 12. The telescope is only ever taken by a `claim`, and only from a holder who has been idle for
     `--idle-limit`. Without that option it's never taken.
+13. A command that's first sent while both leaders are crashed or paused runs before every command
+    that's first sent after it, within the limits that README.md gives.
 
 ## Other rules
 - The two leaders are fixed, with no view change. One leader and a majority of the replicas are
@@ -57,6 +59,9 @@
   it's unfinished after a resend or the start of a takeover.
 - A leader that restarts carries on with its own unfinished entries, from what's on its disk. That
   isn't a takeover.
+- For a resend period and a quarter after a restart, which is 25ms by default, a leader only gathers
+  new commands. Then it proposes them in the order they were first sent. It does so even if the
+  other leader is up, and not after a pause.
 - A leader "takes back" its own entry only if a takeover of it began and wasn't finished. It first
   waits at least a resend period, even after a restart. The report counts these as takeovers.
 - A leader that's outbid for an entry gives the other one resend period for each ballot so far, and

@@ -62,6 +62,12 @@ slow spells on it, of any lengths. It's the takeover timeout of 10ms, and ten me
 1.5ms: one from the observer, four to commit, four to take over and one back. Faults on two machines
 can exceed it even if they don't overlap, since the first may not have caught up.
 
+**A command that's first sent while both leaders are crashed or paused runs before every command
+that's first sent after it,** whether the leaders return together, in turn or only one does. That
+holds with the default latency and takeover timeout, a majority up once a leader returns, and no
+loss, slow machine or further fault. Commands that are first sent within 2ms of each other may run
+either way. Other outages, such as of a majority, can still reorder waiting commands.
+
 The program exits with 0 if the night finished, 1 if it stalled or the report couldn't be written, 2
 for a wrong option or script, 3 if the audit at its end found a broken rule and 102 if memory ran
 out. A million commands on three replicas take about 9 seconds and 1.5 GB, or 15 seconds and 2 GB from
@@ -229,6 +235,8 @@ The proofs assume that:
   with 1,000 observers who begin at one instant.
 - That the leaders don't keep each other from finishing when several machines are slow. It's tested
   on 3 to 6 replicas, with any of them slowed by about a second.
+- That commands which waited for both leaders keep their order. It's tested on 3 to 9 replicas, with
+  random mixes of crashes and pauses, and commands that are sent around both ends of the outage.
 - That a command never runs before one that had been answered by the time it was sent.
 - That a script is read as it was written, that each command is sent when it should be, and that the
   logbook's lines are in order and worded rightly. Logbooks of up to 100,000 commands are compared

@@ -99,6 +99,7 @@ pub type Leader {
   side: Side,
   config: Config,
   proposed: Set<Command> = Set(),
+  gathered: Set<Command>? = none,  // what it's holding back, just after a restart
   rounds: Map<EntryId, Round> = Map(),
   awaited: Size = 0,  // how many of the other log's entries have had a `blocked` timer
   watched: Size = 0,  // and how many have had an `abandoned` one
@@ -125,6 +126,20 @@ pub fn Leader.start(side: Side, config: Config, logs: Logs, edit out: List<Outpu
   leader
 }
 
+// The commands that a crashed leader missed come again in any order, as their clients resend them.
+// So it proposes none until it has them all, which takes a resend period and one message. A paused
+// leader has no such need, since its messages wait for it in order.
+pub fn Leader.gather(edit self, edit out: List<Output>) {
+  claim every world: World {
+    every logs: Logs {
+      if (old self).behaves(world, logs, old out) { @behaves(world, logs, out) }
+    }
+  }
+
+  @gathered = Set()
+  out.push(:set_timer(@config.resend_after + @config.longest_trip(), :gathered))
+}
+
 // Puts a client's command in this leader's log, unless it's there already.
 pub fn Leader.order(edit self, command: Command, edit logs: Logs, edit out: List<Output>) {
   claim only_leads(old logs, logs, old out, out)
@@ -133,8 +148,23 @@ pub fn Leader.order(edit self, command: Command, edit logs: Logs, edit out: List
     if (old self).behaves(world, old logs, old out) { @behaves(world, logs, out) }
   }
 
-  if @proposed.has(command) { return }
-  @propose(command, edit logs, edit out)
+  if edit @gathered is some(commands) {
+    commands.add(command)
+  } else if not @proposed.has(command) {
+    @propose(command, edit logs, edit out)
+  }
+}
+
+// Each log is executed in its own order, so commands that both leaders missed keep their turn.
+fn Leader.order_gathered(edit self, edit logs: Logs, edit out: List<Output>) {
+  claim every world: World {
+    if (old self).behaves(world, old logs, old out) { @behaves(world, logs, out) }
+  }
+
+  gathered = @gathered.take() else return
+  for command in gathered.keys().sorted_by(held => held.sent) {
+    @order(command, edit logs, edit out)
+  }
 }
 
 // A new entry depends on all that this leader has heard of in the other log.
@@ -272,6 +302,7 @@ pub fn Leader.on_timer(
     } else {
       @take_over_unfinished(from, to, edit logs, edit out)
     }
+    :gathered => @order_gathered(edit logs, edit out)
     :heartbeat => @watch_other_log(logs, edit out)
     :retry(entry, ballot) => if @rounds.get(entry)?.ballot == ballot {
       @retry(entry, edit logs, edit out)

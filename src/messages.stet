@@ -30,10 +30,11 @@ pub type Message =
   | commit(EntryId, Value)
   | progress(Side, next: Size, size: Size)  // how far the sender has got in a log, and its length
 
-// Timers only make things happen sooner or later. No rule about the order depends on them.
+// Timers only make things happen sooner or later. Replicas agree on the order whenever they fire.
 pub type Timer =
   | blocked(from: Size, to: Size)    // an entry has waited too long for these in the other log
   | abandoned(from: Size, to: Size)  // these entries of the other log should have committed by now
+  | gathered                         // every waiting command has come again since a restart
   | heartbeat
   | retry(EntryId, Ballot)  // a round may have lost its messages, or lost to a higher ballot
 
@@ -59,3 +60,6 @@ pub data Config {
   resend_after: Duration,    // longer than the two round trips that a healthy round takes
   idle_limit: IdleLimit? = none,
 }
+
+// The most that one message takes between healthy machines, since a round has four.
+pub fn Config.longest_trip(self) -> Duration { @resend_after / 4 }

@@ -22,6 +22,7 @@ pub type Replica {
   config: Config,
   pub readonly logs: Logs = Logs(),
   pub readonly merge: Merge,
+  has_started: Bool = false,
   leader: Leader? = none,
   heartbeats: Size = 0,
 }
@@ -136,7 +137,7 @@ fn Replica.react(edit self, input: Input, edit out: List<Output>) {
   }
 }
 
-// Only the logs and the merge are kept from before a crash.
+// Only the logs, the merge and the fact that it has started are kept from before a crash.
 fn Replica.start(edit self, edit out: List<Output>) {
   claim every world: World {
     if (old self).behaves(world, old out) { @behaves(world, out) }
@@ -144,9 +145,12 @@ fn Replica.start(edit self, edit out: List<Output>) {
 
   @heartbeats = 0
   if Side.all.first_where(side => side.replica() == @id) is some(led) {
-    @leader = Leader.start(led, @config, @logs, edit out)
+    var leader = Leader.start(led, @config, @logs, edit out)
+    if @has_started { leader.gather(edit out) }
+    @leader = leader
   }
 
+  @has_started = true
   @send_heartbeat(edit out)
 }
 

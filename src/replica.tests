@@ -199,6 +199,21 @@ test "a leader that restarts finishes its own entries" {
   expect cluster.order(2) == [1]
 }
 
+test "a leader that restarts gathers commands, and orders them as they were first sent" {
+  var cluster = Cluster(3)
+  cluster.restart(pilot)
+  for number in [3, 1, 2, 1] {
+    cluster.give(pilot, :command(Command { ..command(number), sent: 1s * number }))
+  }
+
+  expect cluster.replicas[pilot].logs.pilot.is_empty()
+  cluster.fire(pilot, timer => timer is :gathered)
+  cluster.submit(pilot, 4)
+  cluster.settle([pilot, 2])
+  expect cluster.order(2) == [1, 2, 3, 4]
+  expect cluster.replicas[pilot].logs.pilot.size == 4
+}
+
 test "a leader that restarts in its second round trip keeps the value that it asked for" {
   var cluster = Cluster(5)
   cluster.submit(copilot, 2)

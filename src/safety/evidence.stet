@@ -62,7 +62,7 @@ pub spec fn is_true_timer(id: ReplicaId, logs: Logs, timer: Timer) -> Bool {
     :blocked(_, to) | :abandoned(_, to) => every side: Side {
       if id == side.replica() { to <= logs.of(side.other()).size }
     }
-    :heartbeat | :retry(_, _) => true
+    :gathered | :heartbeat | :retry(_, _) => true
   }
 }
 
