@@ -598,3 +598,16 @@ test "a command that's sent just as the only leader returns doesn't jump the que
     Telescope: target M42, filter clear, frames 2, held by cy
     """)
 }
+
+test "a cluster that recovers just as a leader fails finishes the night" with scenarios {
+  set_time_limit(120s)
+  arguments = each(
+    "--seed 59 --slow-by 10s --slow follower1@0s+1m --slow follower2@0s+1m --slow follower3@0s+1m --crash pilot@1m",
+    "--seed 330 --latency 20ms --crash follower1@60ms+4h --crash follower2@60ms+4h --crash follower3@60ms+4h --crash copilot@4h",
+    "--seed 473 --patience 6s --crash follower1@6ms+2h --crash follower2@6ms+2h --crash follower3@6ms+2h --pause pilot@2h",
+  )
+  with_tool(() => {
+    result = run_command("--summary --replicas 5 {arguments}")
+    expect result.exit_code == 0 and result.stdout.contains("answered   12 of 12")
+  })
+}
