@@ -546,3 +546,58 @@ test "a command that's first sent while both leaders are out runs before all tha
     }
   }
 }
+
+// Trouble that ends at `until`, and leaves a leader and a majority up. A leader falters just before
+// most machines get a fault of this kind, so that a takeover is held up and the leaders vie for it.
+fn long_trouble(
+  replicas: Size,
+  kind: FaultKind,
+  until: Duration,
+  edit rng: random.Rng,
+) -> List<Fault> {
+  falters = random_span(edit rng, 20ms)
+  var faults = absence(rng.below(2), falters, falters + 30ms, edit rng)
+  from = falters + random_span(edit rng, 15ms)
+  for replica in 0..replicas {
+    if rng.chance(if replica < 2 { 0.1 } else { 0.9 }) {
+      faults.push(Fault { kind, replica, from, length: until - from })
+    }
+
+    if rng.chance(0.1) {
+      start = random_span(edit rng, until)
+      length = random_span(edit rng, until - start)
+      faults.push(Fault { kind: FaultKind.all[rng.below(3)], replica, from: start, length })
+    }
+  }
+
+  // At the end, a leader is lost or comes straight back, and so may some followers be.
+  everyone: List<ReplicaId> = List.filled_by(replicas, id => id)
+  followers = rng.sample(everyone[2..], rng.between(0, (replicas - 1) / 2 - 1))
+  for replica in rng.sample(everyone[..2], 1) + followers {
+    back: Duration? = if rng.chance(0.7) { none } else { until }
+    faults.append(absence(replica, until - any_span(edit rng), back, edit rng))
+  }
+
+  faults
+}
+
+test "a cluster that has recovered answers within the bound, whatever its trouble was" (
+  seed: u64,
+  replicas: UpToNine,
+) {
+  set_time_limit(120s)
+  var rng = random.new(seed)
+  for kind in [FaultKind.slow, :slow, :slow, :crash, :pause] {
+    plan = Plan { ..varied_plan(replicas, edit rng), slow_by: random_span(edit rng, 4s) }
+    until = 1s + random_span(edit rng, if kind == :slow { plan.slow_by * 15 } else { 10s })
+    faults = long_trouble(replicas, kind, until, edit rng)
+    outcome = run_night(plan, faults)
+    expect_complete(plan, outcome)
+
+    bound = if faults.any(fault => fault.kind == :slow) { 5s + plan.slow_by * 2 } else { 5s }
+    for _, trip in outcome.trips {
+      expect trip.answer is some(answer)
+        and trip.sent + answer.delay <= max(trip.sent, until) + bound
+    }
+  }
+}
