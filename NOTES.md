@@ -28,6 +28,8 @@
     `--idle-limit`. Without that option it's never taken.
 13. A command that's first sent while both leaders are crashed or paused runs before every command
     that's first sent after it, within the limits that README.md gives.
+14. A cluster that has recovered answers its waiting commands within a bound that doesn't grow with
+    how long its trouble lasted. README.md gives the bound.
 
 ## Other rules
 - The two leaders are fixed, with no view change. One leader and a majority of the replicas are
@@ -67,6 +69,9 @@
 - A leader that's outbid for an entry gives the other one resend period for each ballot so far, and
   no less than last time. If a majority has replied to it meanwhile, it gives at least four times as
   long as last time. So with several slow machines, a command can take some 40 times `--slow-by`.
+- That wait ends early once the other leader has shown no sign of a takeover for 100 resend periods,
+  which is 2 seconds by default. A leader looks every 16 periods. The sign is a reminder, which a
+  leader sends with each heartbeat while it has a takeover that it has had to resend.
 - A takeover is reported when its leader commits the entry. One that finds it committed isn't.
 - A leader whose entry became a no-op proposes the command again, unless it has been executed.
 - Each client has one command under way at a time. Made-up commands are dealt out to them in turn.

@@ -68,6 +68,11 @@ holds with the default latency and takeover timeout, a majority up once a leader
 loss, slow machine or further fault. Commands that are first sent within 2ms of each other may run
 either way. Other outages, such as of a majority, can still reorder waiting commands.
 
+Once a leader and a majority are up, with no slow machine, loss or further fault, **waiting commands
+are answered within 5 seconds, plus twice `--slow-by` if a machine was slow,** however long the
+trouble lasted. That's with the default latency and takeover timeout, and up to 9 replicas. With
+other settings the bound differs, but still doesn't grow with the length of the trouble.
+
 The program exits with 0 if the night finished, 1 if it stalled or the report couldn't be written, 2
 for a wrong option or script, 3 if the audit at its end found a broken rule and 102 if memory ran
 out. A million commands on three replicas take about 9 seconds and 1.5 GB, or 15 seconds and 2 GB from
@@ -237,6 +242,8 @@ The proofs assume that:
   on 3 to 6 replicas, with any of them slowed by about a second.
 - That commands which waited for both leaders keep their order. It's tested on 3 to 9 replicas, with
   random mixes of crashes and pauses, and commands that are sent around both ends of the outage.
+- The 5-second bound after a recovery. It's tested on 3 to 9 replicas, after random troubles of up to
+  a minute. Fixed nights try outages of four hours, and a leader that has missed 60,000 commands.
 - That a command never runs before one that had been answered by the time it was sent.
 - That a script is read as it was written, that each command is sent when it should be, and that the
   logbook's lines are in order and worded rightly. Logbooks of up to 100,000 commands are compared

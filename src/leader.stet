@@ -3,7 +3,8 @@
 // sends it.
 //
 // An owner never outbids a takeover of its entry before a healthy leader would have finished it.
-// Otherwise a faulty owner could keep interrupting the healthy one.
+// Otherwise a faulty owner could keep interrupting the healthy one. But a leader only waits long
+// for a takeover while the other keeps reminding it that it's still at work.
 //
 // The claims about `behaves` say that each method keeps the cluster safe. `world` stands for every
 // replica's logs as they were when the input arrived.
@@ -27,7 +28,8 @@ type Phase =
   | voting(Placement, votes: Map<ReplicaId, Size>)
   | preparing(reports: Map<ReplicaId, Report>)
   | accepting(Value, acceptors: Set<ReplicaId>)
-  | yielding  // a takeover has begun under the round's ballot, and gets some time to finish
+  // A takeover has begun under the round's ballot. It gets this spell to finish, and `left` more.
+  | yielding(left: Duration)
 
 // A leader's attempt to commit one entry.
 data Round {
@@ -49,12 +51,17 @@ const duel_growth = 4
 
 // The wait grows with the ballot, so two leaders can't keep interrupting each other. If a majority
 // has replied and the entry is still unfinished, the leaders are too hasty for the network, and the
-// wait is multiplied. It isn't while no majority is up, or a long outage would leave a leader
-// waiting as long again for a rival that may be gone.
+// wait is multiplied. It isn't while no majority is up, since that says nothing of their haste.
 fn Duel.outbid(self, ballot: Ballot, config: Config) -> Duel {
   growth = if @heard.size >= majority_of(config.replicas) { duel_growth } else { 1 }
   Duel { yielded: max(config.resend_after * ballot, @yielded * growth) }
 }
+
+// That wait has no limit, since the network's slowness has none. So it's served in spells, and ends
+// early if the other leader has fallen silent. These are in resend periods. The silence is long so
+// that heavy loss seldom mimics it, but with four spells it has to fit README.md's recovery bound.
+const longest_spell = 16
+const longest_silence = 100
 
 // Without backoff, a very slow leader buries itself in repeats of requests that are still on their
 // way.
@@ -65,12 +72,14 @@ fn Round.request(self) -> Request? {
     :voting(proposal, _) => :propose(proposal)
     :preparing(_) => :prepare(@ballot)
     :accepting(value, _) => :accept(@ballot, value)
-    :yielding => none
+    :yielding(_) => none
   }
 }
 
 // It has been sent again, or a takeover has begun.
 fn Round.is_overdue(self) -> Bool { @backoff > 1 or @ballot > first_ballot }
+
+fn Round.is_resent_takeover(self) -> Bool { @backoff > 1 and @ballot > first_ballot }
 
 // Rebuilds a leader's round for one of its own entries after a crash. It records each request
 // before anyone else sees it, so the slot has all that it ever asked for under the first ballot.
@@ -84,7 +93,7 @@ fn Round.resumed(slot: Slot) -> Round {
   }
 
   phase: Phase = if slot.promised > first_ballot {
-    :yielding
+    :yielding(0s)
   } else if slot.accepted is some(accepted) {
     :accepting(accepted.value, Set())
   } else {
@@ -103,6 +112,7 @@ pub type Leader {
   rounds: Map<EntryId, Round> = Map(),
   awaited: Size = 0,  // how many of the other log's entries have had a `blocked` timer
   watched: Size = 0,  // and how many have had an `abandoned` one
+  silence: Size = 0,  // heartbeats since the other leader's last reminder
 }
 
 // An entry that blocks nothing is given this many resend periods on top of the takeover timeout.
@@ -237,6 +247,8 @@ pub fn Leader.on_reply(
   }
 }
 
+pub fn Leader.on_reminder(edit self) { @silence = 0 }
+
 // Follows up an entry's commit, whoever made it, once the replica has executed all that it can.
 pub fn Leader.on_commit(
   edit self,
@@ -303,7 +315,11 @@ pub fn Leader.on_timer(
       @take_over_unfinished(from, to, edit logs, edit out)
     }
     :gathered => @order_gathered(edit logs, edit out)
-    :heartbeat => @watch_other_log(logs, edit out)
+    :heartbeat => {
+      @silence += 1
+      @watch_other_log(logs, edit out)
+      @remind_other_leader(edit out)
+    }
     :retry(entry, ballot) => if @rounds.get(entry)?.ballot == ballot {
       @retry(entry, edit logs, edit out)
     }
@@ -322,6 +338,20 @@ fn Leader.watch_other_log(edit self, logs: Logs, edit out: List<Output>) {
   wait = @config.takeover_after + @config.resend_after * abandoned_after_resends
   out.push(:set_timer(wait, :abandoned(@watched, size)))
   @watched = size
+}
+
+// However slow the network is, reminders arrive as often as they're sent. So the other leader can
+// tell a slow takeover from one that has stopped, without knowing how long a takeover should take.
+fn Leader.remind_other_leader(self, edit out: List<Output>) {
+  claim every world: World {
+    every logs: Logs {
+      if @behaves(world, logs, old out) { @behaves(world, logs, out) }
+    }
+  }
+
+  if @rounds.any((_, round) => round.is_resent_takeover()) {
+    out.push(:send(@side.other().replica(), :reminder))
+  }
 }
 
 // While one of its own entries is overdue, a leader can't tell an abandoned entry from one that's
@@ -360,13 +390,30 @@ fn Leader.retry(edit self, entry: EntryId, edit logs: Logs, edit out: List<Outpu
   promised = logs.slot(entry).promised
   if promised > round.ballot {
     duel = round.duel.outbid(promised, @config)
-    out.push(:set_timer(duel.yielded, :retry(entry, promised)))
-    @rounds[entry] = Round { ballot: promised, phase: :yielding, duel }
-  } else if round.phase is :yielding {
-    @take_over(entry, edit logs, edit out)
+    @give_way(entry, promised, duel, duel.yielded, edit out)
+  } else if round.phase is :yielding(left) {
+    if left > 0s and @silence < longest_silence {
+      @give_way(entry, promised, round.duel, left, edit out)
+    } else {
+      @take_over(entry, edit logs, edit out)
+    }
   } else {
     @pursue(entry, Round { ..round, backoff: min(2 * round.backoff, max_backoff) }, edit out)
   }
+}
+
+// Begins the next spell of a wait for the other leader's takeover.
+fn Leader.give_way(
+  edit self,
+  entry: EntryId,
+  ballot: Ballot,
+  take duel: Duel,
+  left: Duration,
+  edit out: List<Output>,
+) {
+  spell = min(left, @config.resend_after * longest_spell)
+  out.push(:set_timer(spell, :retry(entry, ballot)))
+  @rounds[entry] = Round { ballot, phase: :yielding(left - spell), duel }
 }
 
 // Promising first records the ballot, so that it's never used again, even after a crash.

@@ -63,6 +63,49 @@ test "a leader that's outbid again waits four times as long, if a majority had r
   expect out == [:set_timer(wait, :retry(p(1), 4))]
 }
 
+test "a long wait for a takeover goes on only while reminders come, and never past its end" {
+  (reminded_for, expected) = each((0s, 2240ms), (5s, 7040ms), (1h, 10s))
+  var logs = Logs(), out = List<Output>()
+  var leader = Leader.start(:pilot, config, logs, edit out)
+  leader.order(command(1), edit logs, edit out)
+  leader.on_reply(2, p(1), :refused(500), edit logs, edit out)
+  out.clear()
+  leader.on_timer(:retry(p(1), 0), Merge(), edit logs, edit out)
+
+  var waited = 0s
+  while out.pop() is some(:set_timer(spell, :retry(_, 500))) {
+    for _ in 0..spell.ms() / 20 {
+      waited += 20ms
+      leader.on_timer(:heartbeat, Merge(), edit logs, edit out)
+      if waited <= reminded_for { leader.on_reminder() }
+    }
+
+    leader.on_timer(:retry(p(1), 500), Merge(), edit logs, edit out)
+  }
+
+  expect waited == expected and out.has(:send(2, :request(p(1), :prepare(501))))
+}
+
+fn Leader.reminds(edit self, edit logs: Logs) -> Bool {
+  var out = List<Output>()
+  @on_timer(:heartbeat, Merge(), edit logs, edit out)
+  out.has(:send(@side.other().replica(), :reminder))
+}
+
+test "a leader sends reminders from when it resends a takeover until it yields" {
+  var logs = Logs(), out = List<Output>()
+  var leader = Leader.start(:copilot, config, logs, edit out)
+  leader.on_timer(:abandoned(0, 1), Merge(), edit logs, edit out)
+  leader.order(command(1), edit logs, edit out)
+  leader.on_timer(:retry(c(1), 0), Merge(), edit logs, edit out)
+  expect not leader.reminds(edit logs)
+  leader.on_timer(:retry(p(1), 2), Merge(), edit logs, edit out)
+  expect leader.reminds(edit logs)
+  leader.on_reply(2, p(1), :refused(3), edit logs, edit out)
+  leader.on_timer(:retry(p(1), 2), Merge(), edit logs, edit out)
+  expect not leader.reminds(edit logs)
+}
+
 test "an entry that blocks nothing gets the takeover timeout and four resend periods" {
   var logs = Logs(), out = List<Output>()
   var leader = Leader.start(:copilot, config, logs, edit out)

@@ -29,6 +29,7 @@ pub type Message =
   | reply(EntryId, Reply)
   | commit(EntryId, Value)
   | progress(Side, next: Size, size: Size)  // how far the sender has got in a log, and its length
+  | reminder  // from one leader to the other: it's still at work on a takeover
 
 // Timers only make things happen sooner or later. Replicas agree on the order whenever they fire.
 pub type Timer =

@@ -130,6 +130,7 @@ fn Replica.react(edit self, input: Input, edit out: List<Output>) {
     }
     :message(_, :commit(entry, value)) => @on_commit(entry, value, edit out)
     :message(from, :progress(side, next, size)) => @help_catch_up(from, side, next, size, edit out)
+    :message(_, :reminder) => if edit @leader is some(leader) { leader.on_reminder() }
     :timer(timer) => {
       if timer is :heartbeat { @send_heartbeat(edit out) }
       if edit @leader is some(leader) { leader.on_timer(timer, @merge, edit @logs, edit out) }

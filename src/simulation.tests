@@ -290,6 +290,13 @@ test "with a majority up, delays keep in proportion to the slowness, whoever is 
   expect outcome.longest_delay() <= 100 * slow_by
 }
 
+test "a takeover that's very slow isn't mistaken for one that has stopped, even with heavy loss" {
+  set_time_limit(120s)
+  plan = Plan { seed: each(1..=4), commands: 4, loss: each(0, 70), slow_by: 10s, patience: 1000s }
+  faults = [0, 2].map(replica => Fault { kind: :slow, replica, from: 0s })
+  expect_complete(plan, run_night(plan, faults))
+}
+
 test "leaders that vie through a long outage don't wait long for each other afterward" {
   (lost, from) = (each(0..2), each(5ms, 8ms, 12ms))
   plan = Plan { replicas: 5, patience: 5s }

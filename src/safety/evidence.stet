@@ -49,6 +49,7 @@ pub spec fn World.backs(self, id: ReplicaId, logs: Logs, message: Message) -> Bo
         and logs.history.has(Acceptance { entry, ballot: first_ballot, value })
         and @most(disk => agrees_with(disk, entry, value)))
     :progress(side, _, size) => size <= logs.of(side).size
+    :reminder => true
   }
 }
 
