@@ -611,3 +611,24 @@ test "a cluster that recovers just as a leader fails finishes the night" with sc
     expect result.exit_code == 0 and result.stdout.contains("answered   12 of 12")
   })
 }
+
+test "a lone CR ends a line, even a comment or the last" with scenarios {
+  script = "# First light\r0s ann claim\r\n1s ann filter R\n\r2s ann slew M42\r3s ann expose\r4s ann slew M31\r"
+  expect_logbook("", script, exit_code: 0, """
+    ann#1 claim -> ok
+    ann#2 filter R -> ok
+    ann#3 slew M42 -> ok
+    ann#4 expose -> frame 1: M42, filter R
+    ann#5 slew M31 -> ok
+    Telescope: target M31, filter R, frames 1, held by ann
+    """)
+}
+
+test "a bad line's number counts each kind of ending once" with scenarios {
+  with_tool(() => {
+    write_file("night.txt", "# First light\r0s ann claim\r\n\r1s ann slew M31\n2s ann dance\r")
+    result = run_command("--script night.txt")
+    expect result.exit_code == 2 and result.stdout == ""
+    expect result.stderr.starts_with("two-leaders: line 5: the action must be")
+  })
+}
