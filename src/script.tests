@@ -75,3 +75,32 @@ test "only a command has to be UTF-8" {
 test "any bytes are read or refused" (contents: List<u8>) {
   _ = Script.read(contents) catch bad { expect 1 <= bad.number <= contents.lines().size }
 }
+
+table Ending | text: Str {
+  lf         | "\n"
+  crlf       | "\r\n"
+  cr         | "\r"
+}
+
+type Line = blank | comment | slew
+
+test "any mix of endings gives the lines that were written, and their numbers" (
+  lines: List<(Line, Ending)>,
+) {
+  var text = "", slews = 0
+  for (line, ending) in lines {
+    text.add(match line {
+      :blank => if text.ends_with("\r") and ending == :lf { " " } else { "" }  // or it's one CRLF
+      :comment => "# tonight"
+      :slew => "0s ann slew M31"
+    })
+
+    text.add(ending.text)
+    if line == :slew { slews += 1 }
+  }
+
+  script = Script.read(text)
+  expect script.cues == List.filled_by(slews, number => cue(0s, 0, number, :slew(Word(1))))
+  expect slews == 0 or script.spell(Word(1)) == "M31"
+  expect Script.read("{text}nonsense") fails BadLine { number: lines.size + 1, mistake: :too_short }
+}
