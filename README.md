@@ -83,6 +83,7 @@ a script. Each simulated day takes about 5 seconds, even if it's idle.
 `--script FILE` takes the place of `--clients`, `--commands` and `--gap`. Each line is
 `TIME OBSERVER ACTION`, and blank lines and those that start with `#` are skipped. An observer's name
 is ASCII letters and digits. Observers' lines may mix, but one observer's times may not decrease.
+A line ends with LF, CRLF or a lone CR, and a script may mix them.
 
     $ cat night.txt
     # First light

@@ -31,7 +31,8 @@ const separators = ascii_set(" \t")
 // It takes bytes, so that a line that isn't UTF-8 is named in its turn, and a comment needn't be.
 pub fn Script.read(contents: [u8]) -> Script {
   var script = Script {}
-  for index, line in (contents.strip_prefix(byte_order_mark) else contents).lines() {
+  unmarked = contents.strip_prefix(byte_order_mark) else contents
+  for index, line in unmarked.replace("\r\n", "\n").replace("\r", "\n").lines() {
     script.add_line(line) catch mistake { fail BadLine { number: index + 1, mistake } }
   }
 

@@ -73,7 +73,8 @@ test "only a command has to be UTF-8" {
 }
 
 test "any bytes are read or refused" (contents: List<u8>) {
-  _ = Script.read(contents) catch bad { expect 1 <= bad.number <= contents.lines().size }
+  lone_crs = contents.lines().sum(line => line.count(byte => byte == '\r'))
+  _ = Script.read(contents) catch bad { expect 1 <= bad.number <= contents.lines().size + lone_crs }
 }
 
 table Ending | text: Str {
