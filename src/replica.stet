@@ -7,7 +7,7 @@ import ./leader { Leader, rounds_outlast_world }
 import ./logs { Accepted, Logs, Slot, carries_on }
 import ./merge { Merge }
 import ./messages { Config, Input, Message, Output, Reply, Request }
-import ./safety/origins { adds_only }
+import ./safety/origins { adds_only, votes_within }
 import ./safety/world {
   World, approval_survives, backing_outlasts_logs, backing_outlasts_world, decided_was_proposed,
   inputs_outlast_world, is_true_reply, stays_sound,
@@ -51,7 +51,7 @@ pub fn Replica.handle(edit self, input: Input) -> List<Output> {
 
   // It never makes a command up.
   claim every world: World {
-    if (old self).is_due(world, input) { adds_only(input, old @logs, @logs) }
+    if (old self).is_due(world, input) { adds_only(input, old self, self) }
   }
 
   var outputs = List<Output>(), inputs = Deque<Input>()
@@ -67,7 +67,7 @@ pub fn Replica.handle(edit self, input: Input) -> List<Output> {
     }
 
     invariant every world: World {
-      if (old self).is_due(world, input) { adds_only(input, old @logs, @logs) }
+      if (old self).is_due(world, input) { adds_only(input, old self, self) }
     }
 
     spec was = self
@@ -109,7 +109,7 @@ pub spec fn are_answers_earned(out: [Output], merge: Merge) -> Bool {
 
 fn Replica.react(edit self, input: Input, edit out: List<Output>) {
   claim if are_answers_earned(old out, old @merge) { are_answers_earned(out, @merge) }
-  claim adds_only(input, old @logs, @logs)
+  claim adds_only(input, old self, self)
   claim every world: World {
     if (old self).behaves(world, old out)
         and (old self).is_in(world, @id)

@@ -13,7 +13,7 @@ import ./plan { Plan, random_span }
 import ./replica { Replica }
 import ./safety/any_run { cluster_stays_sound, is_sound, starts_sound, world_of }
 import ./safety/finish { orders_match }
-import ./safety/origins { executes_only, passes_on_only, votes_within }
+import ./safety/origins { executes_only, passes_on_only }
 import ./safety/world { inputs_outlast_world }
 import ./script { Cue }
 import ./takeover { Choice }

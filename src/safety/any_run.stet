@@ -5,7 +5,7 @@ import ../entries { Command, ReplicaId }
 import ../logs { Acceptance }
 import ../messages { Config, Input, Message, Output }
 import ../replica { Replica, stays_in_world }
-import ./origins { all_vote_within, passes_on_only }
+import ./origins { passes_on_only }
 import ./world { World, backing_outlasts_logs, backing_outlasts_world, decision_stands }
 
 // Something that a replica has put out.
@@ -20,7 +20,7 @@ pub type Run {
   claim is_sound(@replicas)
   claim every replica in @replicas { replica.merge.logbook.idle_limit == @config.idle_limit }
   claim every deed in @deeds { is_true_deed(@replicas, deed) }
-  claim all_vote_within(world_of(@replicas), SpecSet.of(@sent.keys()))
+  claim every replica in @replicas { replica.knows_only(SpecSet.of(@sent.keys())) }
 
 pub spec fn world_of(replicas: [Replica]) -> World {
   require replicas.size >= 2

@@ -89,7 +89,6 @@ spec fn is_planned_event(plan: Plan, sent: SpecSet<Command>, event: Event) -> Bo
 
 spec fn keep_to_sent(sent: SpecSet<Command>, machines: [Machine]) -> Bool {
   every machine in machines {
-    votes_within(machine.replica.logs, sent)
-      and every input in machine.waiting { was_sent(sent, input) }
+    machine.replica.knows_only(sent) and every input in machine.waiting { was_sent(sent, input) }
   }
 }

@@ -1,4 +1,5 @@
-// Why only commands that an observer sent are executed: no replica ever votes on any other.
+// Why only commands that an observer sent are executed: no replica ever votes on any other, or
+// holds one back to propose later.
 import ../entries { Command, EntryId, ReplicaId }
 import ../logs { Logs }
 import ../messages { Input }
@@ -33,9 +34,9 @@ pub spec fn adds_no_command(earlier: Logs, logs: Logs) -> Bool {
   }
 }
 
-pub spec fn adds_only(input: Input, earlier: Logs, logs: Logs) -> Bool {
+pub spec fn adds_only(input: Input, earlier: Replica, replica: Replica) -> Bool {
   every sent: SpecSet<Command> {
-    if votes_within(earlier, sent) and brings_only(input, sent) { votes_within(logs, sent) }
+    if earlier.knows_only(sent) and brings_only(input, sent) { replica.knows_only(sent) }
   }
 }
 

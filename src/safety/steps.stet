@@ -76,6 +76,10 @@ proof fn is_ready(replica: Replica, world: World) {
   claim replica.behaves(world, [])
 }
 
+pub spec fn Replica.knows_only(self, sent: SpecSet<Command>) -> Bool {
+  votes_within(@logs, sent) and if @leader is some(leader) { leader.knows_only(@logs, sent) }
+}
+
 pub spec fn Replica.is_new(self, id: ReplicaId, replicas: Int) -> Bool {
   @id == id
     and @config.replicas == replicas
