@@ -1,19 +1,15 @@
 # Notes
 
 ## Open questions about the spec
-- **Should an outage count as idle time?** For now it does. Idle time runs from the sending of the
-  holder's last executed command to the sending of the claim. So a holder that's still waiting for an
-  answer can lose the telescope to a claim that was sent meanwhile, and so can one whose newest
-  command is ordered after that claim. Replicas can't tell an observer that's cut off from one that
-  has gone to bed. The alternative is to stop the idle time while nothing can commit, which needs the
-  leaders to put clock ticks in their logs.
+None.
 
 ## Rules that must always hold
 1. Every replica executes commands in the same order.
 2. No command is executed twice, although it's in both logs.
 3. When entries depend on each other in a circle, the first leader's goes first.
 4. A takeover never changes an entry that may already have committed.
-5. A command that was answered is never lost: every replica that stays up executes it.
+5. A command that was answered is never lost: every replica that stays up executes it, if a leader
+   and a majority are up in the end.
 6. One faulty machine never stalls the night, however often and in whatever ways it fails.
    README.md gives the bound on the delay.
 7. A leader that restarts while the other is down for good still finishes the night.
@@ -43,14 +39,16 @@
 - A replica doesn't agree to a proposal on the fast path if it knows of more than 1,024 entries of
   the other log beyond those that the proposal depends on.
 - A replica that restarts still has its logs, its promises, its telescope and its record of what it
-  executed, with each result. It loses its timers, the rounds that it was leading and every message
-  that reached it while it was down.
+  executed, with each result. It loses its timers, the rounds that it was leading, the commands that
+  it was gathering and every message that reached it while it was down.
 - A command is known by its client and that client's count. A scripted one carries its action. A
   made-up one has no action and no result, so executing it only adds it to the replica's order.
 - For idle time, a command counts from when it was first sent, however late it's executed. That's
   later than its scripted time if it had to wait for its observer's previous answer. So a holder that's
   catching up on its script isn't idle, and a `claim` that was sent too early is refused even if the
   limit has passed by the time it runs. All observers read the same clock.
+- An outage counts as idle time, as the owner has settled. A holder whose last command was first sent
+  the limit or more before a claim can lose the telescope, even if it was waiting for an answer.
 - A leader takes over a blocking entry once its own entry has been committed for `--takeover-after`.
 - The resend period is ten times `--latency`, and at least 20ms. Clients resend and replicas send a
   heartbeat once in each. A leader's wait between resends doubles, up to 16 periods. The
@@ -76,6 +74,7 @@
 - A leader whose entry became a no-op proposes the command again, unless it has been executed.
 - Each client has one command under way at a time. Made-up commands are dealt out to them in turn.
 - A night's size has no limit, as the owner has settled. A huge one runs out of memory or takes long.
+  The owner also accepts the time that it takes to simulate an idle day.
 - A script's names and words are case-sensitive, and are printed as they were written. A `#` only
   starts a comment as a line's first word, so `slew #5` has a target and `claim # mine` is a bad
   line. So is a negative time, and a command that isn't UTF-8. A byte-order mark is ignored.
