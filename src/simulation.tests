@@ -497,9 +497,9 @@ fn leaderless(
   until: Duration,
   edit rng: random.Rng,
 ) -> List<Fault> {
-  first = rng.below(2)
   everyone: List<ReplicaId> = List.filled_by(replicas, id => id)
-  late = [1 - first] + rng.sample(everyone[2..], rng.between(0, (replicas - 1) / 2 - 1))
+  var late = rng.sample(everyone[..2], if rng.chance(0.7) { 1 } else { 0 })
+  late.append(rng.sample(everyone[2..], rng.between(0, (replicas - 1) / 2 - late.size)))
   var faults = List<Fault>()
   for id in everyone {
     if id >= 2 and rng.chance(0.5) { continue }
