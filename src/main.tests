@@ -2,6 +2,24 @@ import server/scenarios { CommandResult, run_command, write_file }
 
 fn with_tool(scene: fn()) { scenarios.run(main, autostart: false, scene) }
 
+fn expect_report(options: Str, exit_code: u8, lines: Str) {
+  with_tool(() => {
+    expect run_command(options) == CommandResult { exit_code, stdout: "{lines}\n" }
+  })
+}
+
+fn expect_script_report(options: Str, script: Str, exit_code: u8, lines: Str) {
+  with_tool(() => {
+    write_file("night.txt", script)
+    expect run_command("--script night.txt {options}")
+      == CommandResult { exit_code, stdout: "{lines}\n" }
+  })
+}
+
+fn expect_logbook(options: Str, script: Str, exit_code: u8, lines: Str) {
+  expect_script_report("--logbook {options}", script, exit_code, lines)
+}
+
 test "a night with a crashed leader is reported, and ends with 0" with scenarios {
   with_tool(() => {
     result = run_command("--crash copilot@12ms --clients 4 --gap 1ms")
@@ -131,38 +149,205 @@ test "healthy leaders finish the night although their followers are slow" with s
 }
 
 test "a night without faults has this exact report" with scenarios {
-  with_tool(() => {
-    result = run_command("--commands 6")
-    expect result.exit_code == 0
-    expect result.stdout == """
-      Execution order
-           command  entry    sent  delay  answered by
-        1  obs2#1   C1      2.6ms  3.6ms  copilot
-        2  obs1#1   P2      3.5ms  6.4ms  pilot
-        3  obs2#2   P3     11.2ms  3.3ms  pilot
-        4  obs1#2   C4     14.9ms  3.0ms  copilot
-        5  obs2#3   P5     19.5ms  6.5ms  copilot      first in a cycle
-        6  obs1#3   P6     22.9ms  4.3ms  pilot
+  expect_report("--commands 6", exit_code: 0, """
+    Execution order
+         command  entry    sent  delay  answered by
+      1  obs2#1   C1      2.6ms  3.6ms  copilot
+      2  obs1#1   P2      3.5ms  6.4ms  pilot
+      3  obs2#2   P3     11.2ms  3.3ms  pilot
+      4  obs1#2   C4     14.9ms  3.0ms  copilot
+      5  obs2#3   P5     19.5ms  6.5ms  copilot      first in a cycle
+      6  obs1#3   P6     22.9ms  4.3ms  pilot
 
-      Summary
-        answered   6 of 6
-        executed   pilot 6, copilot 6, follower1 6
-        cycles     1
-        takeovers  0 (0 kept, 0 no-op)
-        delays     median 3.6ms, 99th percentile 6.5ms, longest 6.5ms
+    Summary
+      answered   6 of 6
+      executed   pilot 6, copilot 6, follower1 6
+      cycles     1
+      takeovers  0 (0 kept, 0 no-op)
+      delays     median 3.6ms, 99th percentile 6.5ms, longest 6.5ms
 
-      Finished at 27.1ms. The replicas agree on one order, and no command ran twice.
-
-      """
-  })
+    Finished at 27.1ms. The replicas agree on one order, and no command ran twice.
+    """)
 }
 
-fn expect_logbook(options: Str, script: Str, exit_code: u8, lines: Str) {
-  with_tool(() => {
-    write_file("night.txt", script)
-    expect run_command("--script night.txt --logbook {options}")
-      == CommandResult { exit_code, stdout: "{lines}\n" }
-  })
+test "README.md's night with a paused pilot has this exact report" with scenarios {
+  options = "--clients 3 --commands 9 --gap 1ms --pause pilot@9ms+500ms"
+  expect_report(options, exit_code: 0, """
+    Faults
+      at 9.0ms  pilot pauses for 500.0ms
+
+    Execution order
+         command  entry    sent   delay  answered by
+      1  obs2#1   C1      0.5ms   2.8ms  copilot
+      2  obs3#1   P2      0.6ms   6.1ms  pilot        first in a cycle
+      3  obs1#1   P3      0.7ms   5.9ms  pilot        first in a cycle
+      4  obs2#2   P4      4.3ms   7.0ms  copilot      first in a cycle
+      5  obs1#2   P5      7.6ms  19.8ms  copilot
+      6  obs3#2   C5      7.7ms  19.6ms  copilot
+      7  obs2#3   C7     12.2ms  14.8ms  copilot
+      8  obs3#3   C8     28.3ms   3.6ms  copilot
+      9  obs1#3   C9     28.4ms   4.0ms  copilot
+
+    Takeovers
+      at 25.9ms  copilot took over P5 and kept obs1#2: it may have committed on the fast path
+      at 28.5ms  copilot took over P6 and made it a no-op: nobody in the majority had agreed to it
+
+    Summary
+      answered   9 of 9
+      executed   pilot 9, copilot 9, follower1 9
+      cycles     3
+      takeovers  2 (1 kept, 1 no-op)
+      delays     median 6.1ms, 99th percentile 19.8ms, longest 19.8ms
+
+    Finished at 509.0ms. The replicas agree on one order, and no command ran twice.
+    """)
+}
+
+test "a night whose only leader takes an entry back has this exact report" with scenarios {
+  options = "--commands 4 --gap 1ms --seed 207 --crash pilot@5ms+15ms --crash copilot@20ms"
+  expect_report(options, exit_code: 0, """
+    Faults
+      at 5.0ms   pilot is down for 15.0ms
+      at 20.0ms  copilot is down for good
+
+    Execution order
+         command  entry   sent   delay  answered by
+      1  obs1#1   P1     0.0ms   2.5ms  pilot
+      2  obs2#1   P2     0.5ms   4.0ms  pilot
+      3  obs1#2   P3     3.5ms  80.7ms  pilot
+      4  obs2#2   C4     5.5ms  78.5ms  pilot
+
+    Takeovers
+      at 83.2ms  pilot took back P3 and kept obs1#2: a replica had accepted that
+
+    Summary
+      answered   4 of 4
+      executed   pilot 4, copilot 2, follower1 4
+      cycles     0
+      takeovers  1 (1 kept, 0 no-op)
+      delays     median 4.0ms, 99th percentile 80.7ms, longest 80.7ms
+
+    Finished at 84.2ms. The replicas agree on one order, and no command ran twice.
+    """)
+}
+
+test "a night that recovers from a slow minute has this exact summary" with scenarios {
+  options = "--summary --replicas 5 --seed 64 --slow-by 10s --slow follower1@0s+1m --slow follower2@0s+1m --slow follower3@0s+1m --pause pilot@1m"
+  expect_report(options, exit_code: 0, """
+    Faults
+      at 0.0ms      follower1 is slow for 60000.0ms
+      at 0.0ms      follower2 is slow for 60000.0ms
+      at 0.0ms      follower3 is slow for 60000.0ms
+      at 60000.0ms  pilot pauses for good
+
+    Summary
+      answered   12 of 12
+      executed   pilot 0, copilot 12, follower1 12, follower2 12, follower3 12
+      cycles     1
+      takeovers  2 (2 kept, 0 no-op)
+      delays     median 3.9ms, 99th percentile 62046.6ms, longest 62046.6ms
+
+    Finished at 62091.1ms. The replicas agree on one order, and no command ran twice.
+    """)
+}
+
+test "a night without leaders has this exact report" with scenarios {
+  options = "--commands 2 --patience 1s --crash pilot@0s --crash copilot@0s"
+  expect_report(options, exit_code: 1, """
+    Faults
+      at 0.0ms  pilot is down for good
+      at 0.0ms  copilot is down for good
+
+    Summary
+      answered   0 of 2
+      executed   pilot 0, copilot 0, follower1 0
+      cycles     0
+      takeovers  0 (0 kept, 0 no-op)
+      delays     none
+
+    Stalled, and gave up at 1003.5ms. The replicas agree on one order, and no command ran twice.
+    """)
+}
+
+test "a scripted night with an outage has this exact report" with scenarios {
+  options = "--latency 0s --crash pilot@500ms+4500ms --crash copilot@500ms"
+  script = """
+    0s ann claim
+    1s ann slew M31
+    2s ann expose
+    3s bob claim
+    8s bob expose
+    """
+  expect_script_report(options, script, exit_code: 0, """
+    Faults
+      at 500.0ms  pilot is down for 4500.0ms
+      at 500.0ms  copilot is down for good
+
+    Execution order
+         command  entry      sent     delay  answered by
+      1  ann#1    P1        0.0ms     0.0ms  copilot      first in a cycle
+      2  ann#2    P2     1000.0ms  4025.0ms  pilot
+      3  bob#1    P3     3000.0ms  2025.0ms  pilot
+      4  ann#3    P4     5025.0ms     0.0ms  pilot
+      5  bob#2    P5     8000.0ms     0.0ms  pilot
+
+    Logbook
+      ann#1 claim -> ok
+      ann#2 slew M31 -> ok
+      bob#1 claim -> refused: held by ann
+      ann#3 expose -> frame 1: M31, filter clear
+      bob#2 expose -> refused: held by ann
+      Telescope: target M31, filter clear, frames 1, held by ann
+
+    Summary
+      answered   5 of 5
+      executed   pilot 5, copilot 1, follower1 5
+      cycles     1
+      takeovers  0 (0 kept, 0 no-op)
+      delays     median 0.0ms, 99th percentile 4025.0ms, longest 4025.0ms
+      lateness   median 2025.0ms, 99th percentile 4025.0ms, longest 4025.0ms
+
+    Finished at 8000.0ms. The replicas agree on one order, and no command ran twice.
+    """)
+}
+
+test "a scripted night with chaos and loss has this exact summary" with scenarios {
+  options = "--chaos 4 --loss 10 --seed 5 --summary"
+  script = """
+    0s ann claim
+    1s ann slew M31
+    2s ann expose
+    """
+  expect_script_report(options, script, exit_code: 0, """
+    Faults
+      at 1009.6ms  pilot is slow for 112.8ms
+      at 1012.9ms  copilot pauses for 103.3ms
+      at 1994.5ms  copilot is slow for 76.2ms
+      at 1999.2ms  follower1 is slow for 144.0ms
+
+    Summary
+      answered   3 of 3
+      executed   pilot 3, copilot 3, follower1 3
+      cycles     3
+      takeovers  1 (1 kept, 0 no-op)
+      delays     median 6.9ms, 99th percentile 91.4ms, longest 91.4ms
+      lateness   median 6.9ms, 99th percentile 91.4ms, longest 91.4ms
+
+    Finished at 2141.2ms. The replicas agree on one order, and no command ran twice.
+    """)
+}
+
+test "a logbook has names and words as they were written, and no byte-order mark" with scenarios {
+  script =
+    "\u{feff}0s ann claim\n1s ann slew #5\n2s Ann expose\n3s ann filter clear\n4s ann expose\n"
+  expect_logbook("", script, exit_code: 0, """
+    ann#1 claim -> ok
+    ann#2 slew #5 -> ok
+    Ann#1 expose -> refused: held by ann
+    ann#3 filter clear -> ok
+    ann#4 expose -> frame 1: #5, filter clear
+    Telescope: target #5, filter clear, frames 1, held by ann
+    """)
 }
 
 test "a script may have comments, blank lines, tabs and CRLF" with scenarios {
@@ -324,6 +509,24 @@ test "a mistake with a script ends with 2, and prints nothing" with scenarios {
     )
     expect run_command(arguments)
       == CommandResult { exit_code: 2, stderr: "two-leaders: {message}\n" }
+  })
+}
+
+test "of several mistakes, the first in this order is the one that's named" with scenarios {
+  (arguments, message) = each(
+    ("--logbook --summary --idle-limit 1m", "--logbook can't be used with --summary"),
+    ("--logbook --idle-limit 1m", "--logbook needs --script"),
+    ("--idle-limit 1m --crash follower2@1s", "--idle-limit needs --script"),
+    (
+      "--script night.txt --gap 5ms --crash follower2@1s",
+      "a fault names a follower that --replicas leaves out",
+    ),
+    ("--script night.txt --gap 5ms", "--script can't be used with --clients, --commands or --gap"),
+  )
+  with_tool(() => {
+    write_file("night.txt", "0s ann dance\n")
+    expect run_command(arguments)
+      == CommandResult { exit_code: 2, stderr: "two-leaders: {message} (see --help)\n" }
   })
 }
 
