@@ -2,13 +2,9 @@
 // All of this state is lost in a crash, so a leader records each decision in its logs before it
 // sends it.
 //
-// An owner never outbids a takeover of its entry before a healthy leader would have finished it.
-// Otherwise a faulty owner could keep interrupting the healthy one. But a leader only waits long
-// for a takeover while the other keeps reminding it that it's still at work.
-//
 // The claims about `behaves` say that each method keeps the cluster safe. `world` stands for every
 // replica's logs as they were when the input arrived.
-part safety/rounds
+part leader/duel, safety/rounds
 
 import ./entries {
   Ballot, Command, EntryId, Placement, ReplicaId, Side, Value, first_ballot, majority_of,
@@ -28,8 +24,7 @@ type Phase =
   | voting(Placement, votes: Map<ReplicaId, Size>)
   | preparing(reports: Map<ReplicaId, Report>)
   | accepting(Value, acceptors: Set<ReplicaId>)
-  // A takeover has begun under the round's ballot. It gets this spell to finish, and `left` more.
-  | yielding(left: Duration)
+  | yielding  // a takeover has begun under the round's ballot, and gets time to finish
 
 // A leader's attempt to commit one entry.
 data Round {
@@ -40,29 +35,6 @@ data Round {
   duel: Duel = Duel {},
 }
 
-// What a leader remembers from one ballot to the next, while the other leader keeps outbidding it.
-data Duel {
-  yielded: Duration = 0s,         // how long it last gave the other leader to finish
-  heard: Set<ReplicaId> = Set(),  // who has replied since then, under whichever ballot
-}
-
-// This reaches a round trip of seconds within a few ballots, each of which costs a round trip.
-const duel_growth = 4
-
-// The wait grows with the ballot, so two leaders can't keep interrupting each other. If a majority
-// has replied and the entry is still unfinished, the leaders are too hasty for the network, and the
-// wait is multiplied. It isn't while no majority is up, since that says nothing of their haste.
-fn Duel.outbid(self, ballot: Ballot, config: Config) -> Duel {
-  growth = if @heard.size >= majority_of(config.replicas) { duel_growth } else { 1 }
-  Duel { yielded: max(config.resend_after * ballot, @yielded * growth) }
-}
-
-// That wait has no limit, since the network's slowness has none. So it's served in spells, and ends
-// early if the other leader has fallen silent. These are in resend periods. The silence is long so
-// that heavy loss seldom mimics it, but with four spells it has to fit README.md's recovery bound.
-const longest_spell = 16
-const longest_silence = 100
-
 // Without backoff, a very slow leader buries itself in repeats of requests that are still on their
 // way.
 const max_backoff = 16
@@ -72,14 +44,12 @@ fn Round.request(self) -> Request? {
     :voting(proposal, _) => :propose(proposal)
     :preparing(_) => :prepare(@ballot)
     :accepting(value, _) => :accept(@ballot, value)
-    :yielding(_) => none
+    :yielding => none
   }
 }
 
 // It has been sent again, or a takeover has begun.
 fn Round.is_overdue(self) -> Bool { @backoff > 1 or @ballot > first_ballot }
-
-fn Round.is_resent_takeover(self) -> Bool { @backoff > 1 and @ballot > first_ballot }
 
 // Rebuilds a leader's round for one of its own entries after a crash. It records each request
 // before anyone else sees it, so the slot has all that it ever asked for under the first ballot.
@@ -93,7 +63,7 @@ fn Round.resumed(slot: Slot) -> Round {
   }
 
   phase: Phase = if slot.promised > first_ballot {
-    :yielding(0s)
+    :yielding
   } else if slot.accepted is some(accepted) {
     :accepting(accepted.value, Set())
   } else {
@@ -218,7 +188,7 @@ pub fn Leader.on_reply(
   }
 
   edit round = @rounds.get(entry) else return
-  if round.ballot > first_ballot { round.duel.heard.add(from) }
+  round.note_reply(from)
 
   // An owner that has promised a takeover must not commit on the fast path afterward.
   if logs.slot(entry).promised > round.ballot { return }
@@ -254,8 +224,6 @@ pub fn Leader.on_reply(
     }
   }
 }
-
-pub fn Leader.on_reminder(edit self) { @silence = 0 }
 
 // Follows up an entry's commit, whoever made it, once the replica has executed all that it can.
 pub fn Leader.on_commit(
@@ -327,9 +295,8 @@ pub fn Leader.on_timer(
     }
     :gathered => @order_gathered(edit logs, edit out)
     :heartbeat => {
-      @silence += 1
       @watch_other_log(logs, edit out)
-      @remind_other_leader(edit out)
+      @tend_duels(edit out)
     }
     :retry(entry, ballot) => if @rounds.get(entry)?.ballot == ballot {
       @retry(entry, edit logs, edit out)
@@ -349,20 +316,6 @@ fn Leader.watch_other_log(edit self, logs: Logs, edit out: List<Output>) {
   wait = @config.takeover_after + @config.resend_after * abandoned_after_resends
   out.push(:set_timer(wait, :abandoned(@watched, size)))
   @watched = size
-}
-
-// However slow the network is, reminders arrive as often as they're sent. So the other leader can
-// tell a slow takeover from one that has stopped, without knowing how long a takeover should take.
-fn Leader.remind_other_leader(self, edit out: List<Output>) {
-  claim every world: World {
-    every logs: Logs {
-      if @behaves(world, logs, old out) { @behaves(world, logs, out) }
-    }
-  }
-
-  if @rounds.any((_, round) => round.is_resent_takeover()) {
-    out.push(:send(@side.other().replica(), :reminder))
-  }
 }
 
 // While one of its own entries is overdue, a leader can't tell an abandoned entry from one that's
@@ -400,31 +353,12 @@ fn Leader.retry(edit self, entry: EntryId, edit logs: Logs, edit out: List<Outpu
   round = @rounds[entry]
   promised = logs.slot(entry).promised
   if promised > round.ballot {
-    duel = round.duel.outbid(promised, @config)
-    @give_way(entry, promised, duel, duel.yielded, edit out)
-  } else if round.phase is :yielding(left) {
-    if left > 0s and @silence < longest_silence {
-      @give_way(entry, promised, round.duel, left, edit out)
-    } else {
-      @take_over(entry, edit logs, edit out)
-    }
+    @give_way(entry, promised, round.duel.outbid(promised, @config), edit out)
+  } else if round.phase is :yielding {
+    @end_spell(entry, edit logs, edit out)
   } else {
     @pursue(entry, Round { ..round, backoff: min(2 * round.backoff, max_backoff) }, edit out)
   }
-}
-
-// Begins the next spell of a wait for the other leader's takeover.
-fn Leader.give_way(
-  edit self,
-  entry: EntryId,
-  ballot: Ballot,
-  take duel: Duel,
-  left: Duration,
-  edit out: List<Output>,
-) {
-  spell = min(left, @config.resend_after * longest_spell)
-  out.push(:set_timer(spell, :retry(entry, ballot)))
-  @rounds[entry] = Round { ballot, phase: :yielding(left - spell), duel }
 }
 
 // Promising first records the ballot, so that it's never used again, even after a crash.

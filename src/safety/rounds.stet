@@ -22,7 +22,7 @@ spec fn Round.is_justified(self, world: World, side: Side, logs: Logs, entry: En
         and logs.history.has(asked)
         and every id in acceptors { id < world.disks.size and world.disks[id].history.has(asked) }
     }
-    :yielding(_) => true
+    :yielding => true
   }
 }
 
