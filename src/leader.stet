@@ -4,7 +4,7 @@
 //
 // The claims about `behaves` say that each method keeps the cluster safe. `world` stands for every
 // replica's logs as they were when the input arrived.
-part leader/round, leader/duel, safety/rounds
+part leader/round, leader/watch, leader/duel, safety/rounds
 
 import ./entries {
   Ballot, Command, EntryId, Placement, ReplicaId, Side, Value, first_ballot, majority_of,
@@ -19,9 +19,6 @@ import ./safety/world {
 }
 import ./takeover { Choice, Reason, Report, choose }
 
-// It has been sent again, or a takeover has begun.
-fn Round.is_overdue(self) -> Bool { @backoff > 1 or @ballot > first_ballot }
-
 pub type Leader {
   side: Side,
   config: Config,
@@ -32,9 +29,6 @@ pub type Leader {
   watched: Size = 0,  // and how many have had an `abandoned` one
   silence: Size = 0,  // heartbeats since the other leader's last reminder
 }
-
-// An entry that blocks nothing is given this many resend periods on top of the takeover timeout.
-const abandoned_after_resends = 4
 
 // A leader that restarts carries on with its unfinished entries, and takes no new ballot for them.
 pub fn Leader.start(side: Side, config: Config, logs: Logs, edit out: List<Output>) -> Leader {
@@ -139,13 +133,7 @@ pub fn Leader.on_commit(
   if entry.side != @side { return }
 
   match value {
-    :run(placement) => {
-      from = max(@awaited, merge.next_in(@side.other()))
-      if from < placement.after {
-        out.push(:set_timer(@config.takeover_after, :blocked(from, placement.after)))
-        @awaited = placement.after
-      }
-    }
+    :run(placement) => @await_dependencies(placement, merge, edit out)
     // The command's other entry may have become a no-op too, so it needs a new one.
     :no_op => if logs.slot(entry).vote is some(vote)
         and not merge.has_executed(vote.proposal.command) {
@@ -174,17 +162,8 @@ pub fn Leader.on_timer(
   }
 
   match timer {
-    :blocked(from, to) => for index in from..to {
-      entry = EntryId { side: @side.other(), index }
-      if merge.must_wait_for(logs, entry) and not @rounds.has(entry) {
-        @take_over(entry, edit logs, edit out)
-      }
-    }
-    :abandoned(from, to) => if @is_behind() {
-      @watched = min(@watched, from)  // The next heartbeat starts their wait again.
-    } else {
-      @take_over_unfinished(from, to, edit logs, edit out)
-    }
+    :blocked(from, to) => @on_blocked(from, to, merge, edit logs, edit out)
+    :abandoned(from, to) => @on_abandoned(from, to, edit logs, edit out)
     :gathered => @order_gathered(edit logs, edit out)
     :heartbeat => {
       @watch_other_log(logs, edit out)
@@ -194,61 +173,4 @@ pub fn Leader.on_timer(
       @retry(entry, edit logs, edit out)
     }
   }
-}
-
-// An entry that doesn't block this leader may still block a replica that missed its proposal, and
-// its owner may have executed it and then crashed. So every entry is finished in the end.
-fn Leader.watch_other_log(edit self, logs: Logs, edit out: List<Output>) {
-  claim every world: World {
-    if (old self).behaves(world, logs, old out) { @behaves(world, logs, out) }
-  }
-
-  size = logs.of(@side.other()).size
-  if size == @watched { return }
-  wait = @config.takeover_after + @config.resend_after * abandoned_after_resends
-  out.push(:set_timer(wait, :abandoned(@watched, size)))
-  @watched = size
-}
-
-// While one of its own entries is overdue, a leader can't tell an abandoned entry from one that's
-// held up as its own is. If each took the other's over, they could make no-ops of them for ever.
-fn Leader.is_behind(self) -> Bool {
-  @rounds.any((entry, round) => entry.side == @side and round.is_overdue())
-}
-
-fn Leader.take_over_unfinished(
-  edit self,
-  from: Size,
-  to: Size,
-  edit logs: Logs,
-  edit out: List<Output>,
-) {
-  claim every world: World {
-    if (old self).behaves(world, old logs, old out) and to <= (old logs).of(@side.other()).size {
-      @behaves(world, logs, out)
-    }
-  }
-
-  for index in from..to {
-    entry = EntryId { side: @side.other(), index }
-    if logs.slot(entry).committed is none and not @rounds.has(entry) {
-      @take_over(entry, edit logs, edit out)
-    }
-  }
-}
-
-// Promising first records the ballot, so that it's never used again, even after a crash.
-fn Leader.take_over(edit self, entry: EntryId, edit logs: Logs, edit out: List<Output>) {
-  claim every world: World {
-    if (old self).behaves(world, old logs, old out)
-        and entry.index < (old logs).of(entry.side).size {
-      @behaves(world, logs, out)
-    }
-  }
-
-  ballot = @side.ballot_above(logs.slot(entry).promised)
-  _ = logs.promise(entry, ballot)
-  proof approval_survives(@side.replica(), old logs, logs, out)
-  duel = @rounds.get(entry)?.duel else Duel {}
-  @pursue(entry, Round { ballot, phase: :preparing(Map()), duel }, edit out)
 }
