@@ -30,36 +30,29 @@ pub type Leader {
   silence: Size = 0,  // heartbeats since the other leader's last reminder
 }
 
+pub fn Leader.new(side: Side, config: Config) -> Leader { Leader { side, config } }
+
 // A leader that restarts carries on with its unfinished entries, and takes no new ballot for them.
-pub fn Leader.start(side: Side, config: Config, logs: Logs, edit out: List<Output>) -> Leader {
+//
+// The commands that it missed come again in any order, as their clients resend them. So it proposes
+// none until it has gathered them all, which takes a resend period and one message. A paused leader
+// has no such need, since its messages wait for it in order.
+pub fn Leader.restart(side: Side, config: Config, logs: Logs, edit out: List<Output>) -> Leader {
   claim every world: World {
     if world.approves(side.replica(), logs, old out) and config.replicas == world.disks.size {
       result.behaves(world, logs, out) and result.is_justified(world, side.replica(), logs)
     }
   }
 
-  var leader = Leader { side, config }
+  var leader = Leader { side, config, gathered: Set() }
   for index, slot in logs.of(side) {
     if slot.committed is none {
       leader.pursue(EntryId { side, index }, Round.resumed(slot), edit out)
     }
   }
 
+  out.push(:set_timer(config.resend_after + config.longest_message_delay(), :gathered))
   leader
-}
-
-// The commands that a crashed leader missed come again in any order, as their clients resend them.
-// So it proposes none until it has them all, which takes a resend period and one message. A paused
-// leader has no such need, since its messages wait for it in order.
-pub fn Leader.gather(edit self, edit out: List<Output>) {
-  claim every world: World {
-    every logs: Logs {
-      if (old self).behaves(world, logs, old out) { @behaves(world, logs, out) }
-    }
-  }
-
-  @gathered = Set()
-  out.push(:set_timer(@config.resend_after + @config.longest_trip(), :gathered))
 }
 
 // Puts a client's command in this leader's log, unless it's there already.

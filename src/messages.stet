@@ -63,4 +63,4 @@ pub data Config {
 }
 
 // The most that one message takes between healthy machines, since a round has four.
-pub fn Config.longest_trip(self) -> Duration { @resend_after / 4 }
+pub fn Config.longest_message_delay(self) -> Duration { @resend_after / 4 }

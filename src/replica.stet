@@ -146,9 +146,11 @@ fn Replica.start(edit self, edit out: List<Output>) {
 
   @heartbeats = 0
   if Side.all.first_where(side => side.replica() == @id) is some(led) {
-    var leader = Leader.start(led, @config, @logs, edit out)
-    if @has_started { leader.gather(edit out) }
-    @leader = leader
+    @leader = if @has_started {
+      Leader.restart(led, @config, @logs, edit out)
+    } else {
+      Leader(led, @config)
+    }
   }
 
   @has_started = true
