@@ -12,7 +12,7 @@ import ./entries {
 import ./logs { Acceptance, Logs, Slot, carries_on }
 import ./merge { Merge }
 import ./messages { Config, Message, Output, Reply, Request, Timer }
-import ./safety/origins { adds_no_command, votes_within }
+import ./safety/origins { Memory, adds_only }
 import ./safety/world {
   World, acceptors_decide, approval_survives, choice_is_permitted, counted_votes_permit,
   is_true_timer, leader_of,
@@ -58,10 +58,7 @@ pub fn Leader.restart(side: Side, config: Config, logs: Logs, edit out: List<Out
 // Puts a client's command in this leader's log, unless it's there already.
 pub fn Leader.order(edit self, command: Command, edit logs: Logs, edit out: List<Output>) {
   claim only_leads(old logs, logs, old out, out)
-  claim every sent: SpecSet<Command> {
-    if (old self).knows_only(old logs, sent) and sent.has(command) { @knows_only(logs, sent) }
-  }
-
+  claim adds_only([command], (old self).memory(old logs), @memory(logs))
   claim every world: World {
     if (old self).behaves(world, old logs, old out) { @behaves(world, logs, out) }
   }
@@ -76,10 +73,7 @@ pub fn Leader.order(edit self, command: Command, edit logs: Logs, edit out: List
 // Each log is executed in its own order, so commands that both leaders missed keep their turn.
 fn Leader.order_gathered(edit self, edit logs: Logs, edit out: List<Output>) {
   claim only_leads(old logs, logs, old out, out)
-  claim every sent: SpecSet<Command> {
-    if (old self).knows_only(old logs, sent) { @knows_only(logs, sent) }
-  }
-
+  claim adds_only((old self).held(), (old self).memory(old logs), @memory(logs))
   claim every world: World {
     if (old self).behaves(world, old logs, old out) { @behaves(world, logs, out) }
   }
@@ -114,7 +108,7 @@ pub fn Leader.on_commit(
   edit out: List<Output>,
 ) {
   claim only_leads(old logs, logs, old out, out)
-  claim adds_no_command(old logs, logs)
+  claim adds_only([], (old self).memory(old logs), @memory(logs))
   claim every world: World {
     if (old self).behaves(world, old logs, old out)
         and value.dependency() <= (old logs).of(entry.side.other()).size {
@@ -143,10 +137,7 @@ pub fn Leader.on_timer(
   edit out: List<Output>,
 ) {
   claim only_leads(old logs, logs, old out, out)
-  claim every sent: SpecSet<Command> {
-    if (old self).knows_only(old logs, sent) { @knows_only(logs, sent) }
-  }
-
+  claim adds_only((old self).held(), (old self).memory(old logs), @memory(logs))
   claim every world: World {
     if (old self).behaves(world, old logs, old out)
         and is_true_timer(@side.replica(), old logs, timer) {

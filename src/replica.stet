@@ -7,7 +7,7 @@ import ./leader { Leader, rounds_outlast_world }
 import ./logs { Accepted, Logs, Slot, carries_on }
 import ./merge { Merge }
 import ./messages { Config, Input, Message, Output, Reply, Request }
-import ./safety/origins { adds_only, votes_within }
+import ./safety/origins { Memory, adds_only, given_by }
 import ./safety/world {
   World, approval_survives, backing_outlasts_logs, backing_outlasts_world, decided_was_proposed,
   inputs_outlast_world, is_true_reply, stays_sound,
@@ -50,8 +50,10 @@ pub fn Replica.handle(edit self, input: Input) -> List<Output> {
   claim are_answers_earned(result, @merge)
 
   // It never makes a command up.
+  spec before = (old self).memory()
+  spec given = given_by(input, before)
   claim every world: World {
-    if (old self).is_due(world, input) { adds_only(input, old self, self) }
+    if (old self).is_due(world, input) { adds_only(given, before, @memory()) }
   }
 
   var outputs = List<Output>(), inputs = Deque<Input>()
@@ -67,7 +69,7 @@ pub fn Replica.handle(edit self, input: Input) -> List<Output> {
     }
 
     invariant every world: World {
-      if (old self).is_due(world, input) { adds_only(input, old self, self) }
+      if (old self).is_due(world, input) { adds_only(given, before, @memory()) }
     }
 
     spec was = self
@@ -109,7 +111,7 @@ pub spec fn are_answers_earned(out: [Output], merge: Merge) -> Bool {
 
 fn Replica.react(edit self, input: Input, edit out: List<Output>) {
   claim if are_answers_earned(old out, old @merge) { are_answers_earned(out, @merge) }
-  claim adds_only(input, old self, self)
+  claim adds_only(given_by(input, (old self).memory()), (old self).memory(), @memory())
   claim every world: World {
     if (old self).behaves(world, old out)
         and (old self).is_in(world, @id)

@@ -95,7 +95,7 @@ pub fn Leader.on_reply(
   edit out: List<Output>,
 ) {
   claim only_leads(old logs, logs, old out, out)
-  claim adds_no_command(old logs, logs)
+  claim adds_only([], (old self).memory(old logs), @memory(logs))
   claim every world: World {
     if (old self).behaves(world, old logs, old out)
         and identical(world.leader(@side), old logs)

@@ -20,7 +20,7 @@ pub type Run {
   claim is_sound(@replicas)
   claim every replica in @replicas { replica.merge.logbook.idle_limit == @config.idle_limit }
   claim every deed in @deeds { is_true_deed(@replicas, deed) }
-  claim every replica in @replicas { replica.knows_only(SpecSet.of(@sent.keys())) }
+  claim every replica in @replicas { replica.memory().is_within(SpecSet.of(@sent.keys())) }
 
 pub spec fn world_of(replicas: [Replica]) -> World {
   require replicas.size >= 2

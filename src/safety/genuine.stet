@@ -89,6 +89,7 @@ spec fn is_planned_event(plan: Plan, sent: SpecSet<Command>, event: Event) -> Bo
 
 spec fn keep_to_sent(sent: SpecSet<Command>, machines: [Machine]) -> Bool {
   every machine in machines {
-    machine.replica.knows_only(sent) and every input in machine.waiting { was_sent(sent, input) }
+    machine.replica.memory().is_within(sent)
+      and every input in machine.waiting { was_sent(sent, input) }
   }
 }

@@ -50,13 +50,11 @@ pub spec fn only_leads(earlier: Logs, logs: Logs, earlier_out: [Output], out: [O
     and every output in out { output is not :answer(_, _) or earlier_out.has(output) }
 }
 
-// Each command that it has voted on or is holding back is one of those that were sent.
-pub spec fn Leader.knows_only(self, logs: Logs, sent: SpecSet<Command>) -> Bool {
-  votes_within(logs, sent)
-    and if @gathered is some(commands) {
-      every command in commands { sent.has(command) }
-    }
+pub spec fn Leader.held(self) -> [Command] {
+  if @gathered is some(commands) { commands.keys() } else { [] }
 }
+
+spec fn Leader.memory(self, logs: Logs) -> Memory { Memory { logs, held: @held() } }
 
 // What a leader has counted stays true as the other replicas move on.
 pub proof fn rounds_outlast_world(

@@ -76,8 +76,8 @@ proof fn is_ready(replica: Replica, world: World) {
   claim replica.behaves(world, [])
 }
 
-pub spec fn Replica.knows_only(self, sent: SpecSet<Command>) -> Bool {
-  votes_within(@logs, sent) and if @leader is some(leader) { leader.knows_only(@logs, sent) }
+pub spec fn Replica.memory(self) -> Memory {
+  Memory { logs: @logs, held: if @leader is some(leader) { leader.held() } else { [] } }
 }
 
 pub spec fn Replica.is_new(self, id: ReplicaId, replicas: Int) -> Bool {
