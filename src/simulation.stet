@@ -71,7 +71,7 @@ type Simulation {
     if @sent.has(command) { is_stamped(@plan, @trips, command) }
   }
   claim keep_to_sent(@sent, @machines)
-  claim every event in @agenda.events() { is_planned_event(@plan, @sent, event) }
+  claim every event in @agenda.events() { is_planned_or_submitted(@plan, @sent, event) }
 
 pub fn run_night(plan: Plan, faults: [Fault] = []) -> Outcome {
   require faults.all(fault => fault.replica < plan.replicas)
@@ -145,7 +145,7 @@ fn Simulation.is_done(self, machine: Machine) -> Bool {
 }
 
 fn Simulation.handle(edit self, event: Event) {
-  proved require is_genuine_event(@machines, event) and is_planned_event(@plan, @sent, event)
+  proved require is_genuine_event(@machines, event) and is_planned_or_submitted(@plan, @sent, event)
 
   match event {
     :submit(command) => @submit(command)
@@ -172,7 +172,7 @@ fn Simulation.end(edit self, fault: Fault) {
   inputs = @machines[fault.replica].end(fault)
   for input in inputs {
     invariant every waited in inputs {
-      is_genuine(@machines, fault.replica, waited) and was_sent(@sent, waited)
+      is_genuine(@machines, fault.replica, waited) and was_submitted(@sent, waited)
     }
 
     @run_replica(fault.replica, input)
@@ -180,7 +180,7 @@ fn Simulation.end(edit self, fault: Fault) {
 }
 
 fn Simulation.run_replica(edit self, id: ReplicaId, input: Input) {
-  proved require is_genuine(@machines, id, input) and was_sent(@sent, input)
+  proved require is_genuine(@machines, id, input) and was_submitted(@sent, input)
   claim have_moved_on(old @machines, @machines)
 
   executed = @machines[id].replica.merge.order.size
@@ -202,7 +202,7 @@ fn Simulation.run_replica(edit self, id: ReplicaId, input: Input) {
 
 // Each message takes its own time, so one can overtake another.
 fn Simulation.transmit(edit self, take event: Event, lag: Duration) {
-  proved require is_genuine_event(@machines, event) and is_planned_event(@plan, @sent, event)
+  proved require is_genuine_event(@machines, event) and is_planned_or_submitted(@plan, @sent, event)
 
   if @rng.below(100) < @plan.loss { return }
   @agenda.add(@plan.latency / 2 + random_span(edit @rng, @plan.latency) + lag, event)

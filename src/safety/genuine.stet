@@ -74,15 +74,16 @@ spec fn is_stamped(plan: Plan, trips: Map<Command, Trip>, command: Command) -> B
   is_planned(plan, command.unstamped()) and trips.get(command.unstamped())?.sent == command.sent
 }
 
-// A night only passes around the commands that its clients have sent.
-spec fn was_sent(sent: SpecSet<Command>, input: Input) -> Bool {
+// If the input is a command, a client has submitted it. `is_genuine` covers the other inputs.
+spec fn was_submitted(sent: SpecSet<Command>, input: Input) -> Bool {
   if input is :command(command) { sent.has(command) }
 }
 
-spec fn is_planned_event(plan: Plan, sent: SpecSet<Command>, event: Event) -> Bool {
+// A client only submits planned commands, and the network only carries those that were submitted.
+spec fn is_planned_or_submitted(plan: Plan, sent: SpecSet<Command>, event: Event) -> Bool {
   match event {
     :submit(command) => is_planned(plan, command)
-    :arrive(_, input) => was_sent(sent, input)
+    :arrive(_, input) => was_submitted(sent, input)
     :answer(_, _) | :ring(_, _, _) | :begin(_) | :end(_) => true
   }
 }
@@ -90,6 +91,6 @@ spec fn is_planned_event(plan: Plan, sent: SpecSet<Command>, event: Event) -> Bo
 spec fn keep_to_sent(sent: SpecSet<Command>, machines: [Machine]) -> Bool {
   every machine in machines {
     machine.replica.memory().is_within(sent)
-      and every input in machine.waiting { was_sent(sent, input) }
+      and every input in machine.waiting { was_submitted(sent, input) }
   }
 }
