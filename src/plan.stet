@@ -4,10 +4,10 @@ import random
 import ./machine { Fault, FaultKind }
 import ./messages { ClusterSize, Config }
 import ./script { Script }
-import ./span { Span }
+import ./span { Span, random_span }
 import ./telescope { IdleLimit }
+import ./workload { Clients, MadeUp, Workload }
 
-pub type Clients = Int where it >= 1
 pub type Percent = Int where 0 <= it <= 100
 
 // The comments on these fields are the command's help.
@@ -32,7 +32,12 @@ pub Plan is cli.Cli {
   skip script
 }
 
-pub fn Plan.command_count(self) -> Size { @script?.cues.size else @commands }
+pub fn Plan.workload(self) -> Workload {
+  if @script is some(script) { return :scripted(script) }
+  :made_up(MadeUp { clients: @clients, commands: @commands, gap: @gap })
+}
+
+pub fn Plan.command_count(self) -> Size { @workload().command_count() }
 
 // Two round trips take at most six times the latency.
 pub fn Plan.config(self) -> Config {
@@ -44,34 +49,13 @@ pub fn Plan.config(self) -> Config {
   }
 }
 
-// Made-up commands are dealt out to the clients in turn.
-pub fn Plan.share_of(self, client: Size) -> Size {
-  @commands / @clients + if client < @commands % @clients { 1 } else { 0 }
-}
-
 // These last up to ten resends.
 pub fn Plan.random_faults(self, edit rng: random.Rng) -> List<Fault> {
-  if @script is some(script) and script.cues.is_empty() { return [] }
+  if @command_count() == 0 { return [] }
   List.filled_by(@chaos, _ => Fault {
     kind: FaultKind.all[rng.below(FaultKind.all.size)],
     replica: rng.below(@replicas),
-    from: @random_start(edit rng),
+    from: @workload().random_busy_time(@latency, edit rng),
     length: random_span(edit rng, @config().resend_after * 10),
   })
-}
-
-const chaos_reach = 20ms
-
-// A script is mostly idle, so its faults begin near a command. Otherwise they begin within the time
-// that the commands would take without them.
-fn Plan.random_start(self, edit rng: random.Rng) -> Duration {
-  script =
-    @script else return random_span(edit rng, (@gap + @latency * 5) * @commands.ceil_div(@clients))
-  at = script.cues[rng.below(script.cues.size)].at
-  earliest = max(at - chaos_reach, 0s)
-  earliest + random_span(edit rng, at + chaos_reach - earliest)
-}
-
-pub fn random_span(edit rng: random.Rng, most: Duration) -> Duration {
-  rng.between(0, most.micros()) * 1us
 }

@@ -9,13 +9,13 @@ import ./logbook { Logbook, are_distinct, telescope_after }
 import ./machine { Fault, Machine }
 import ./merge { Execution, commands_of }
 import ./messages { Input, Output, Timer }
-import ./plan { Plan, random_span }
+import ./plan { Plan }
 import ./replica { Replica }
 import ./safety/any_run { cluster_stays_sound, is_sound, starts_sound, world_of }
 import ./safety/finish { orders_match }
 import ./safety/origins { executes_only, passes_on_only }
 import ./safety/world { inputs_outlast_world }
-import ./script { Cue }
+import ./span { random_span }
 import ./takeover { Choice }
 
 // A command as its client saw it.
@@ -113,14 +113,7 @@ fn Simulation.new(plan: Plan, faults: [Fault]) -> Simulation {
     night.agenda.add(fault.from, :begin(fault))
   }
 
-  if plan.script is some(script) {
-    for client in 0..script.observer_count() { night.plan_cue(script.cue(client, 0)) }
-  } else {
-    for client in 0..min(plan.clients, plan.commands) {
-      night.plan_command(random_span(edit night.rng, plan.gap), Command { client, number: 0 })
-    }
-  }
-
+  for client in 0..plan.workload().client_count() { night.plan_command(client, 0) }
   night
 }
 
@@ -233,32 +226,18 @@ fn Simulation.on_answer(edit self, told: Told, leader: ReplicaId) {
   proved require was_given(@machines, leader, told)
 
   command = told.command.unstamped()
-  if command.action is not none { @told.push(told) }
+  if @plan.workload().has_results() { @told.push(told) }
   edit trip = @trips[command]
   if trip.answer is not none { return }
   trip.answer = Answer { delay: @agenda.now - trip.sent, leader }
   @answered.push(told.command)
-  number = command.number + 1
-  if @plan.script is some(script) {
-    @plan_cue(script.cue(command.client, number))
-  } else if number < @plan.share_of(command.client) {
-    @plan_command(@plan.gap, Command { ..command, number })
-  }
+  @plan_command(command.client, command.number + 1)
 }
 
-// A scripted command is sent at its time, or at once if that has passed.
-fn Simulation.plan_cue(edit self, next: Cue?) {
-  proved require if next is some(cue) { is_planned(@plan, cue.command) }
-
-  cue = next else return
-  @plan_command(max(cue.at - @agenda.now, 0s), cue.command)
-}
-
-fn Simulation.plan_command(edit self, wait: Duration, command: Command) {
-  proved require is_planned(@plan, command)
-
-  @agenda.add(wait, :submit(command))
-  @stay_busy_for(wait)
+fn Simulation.plan_command(edit self, client: Size, number: Size) {
+  turn = @plan.workload().turn(client, number, @agenda.now, edit @rng) else return
+  @agenda.add(turn.wait, :submit(turn.command))
+  @stay_busy_for(turn.wait)
 }
 
 fn Simulation.stay_busy_for(edit self, span: Duration) {
