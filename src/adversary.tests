@@ -5,6 +5,7 @@ import random
 import ./audit { Record, audit }
 import ./cluster { Cluster, Packet }
 import ./entries { EntryId, ReplicaId, Value }
+import ./logbook { Logbook }
 import ./samples { command }
 
 const command_count = 4
@@ -70,8 +71,13 @@ fn Adversary.expect_unchanged(edit self, cluster: Cluster, entry: EntryId) {
 }
 
 fn Cluster.expect_rules_hold(self) {
-  records = @replicas.map(replica => Record { logs: replica.logs, order: replica.merge.order })
-  expect audit(records, @answered.map(number => command(number))) is none
+  records = @replicas.map(replica => Record {
+    logs: replica.logs,
+    order: replica.merge.order,
+    telescope: replica.merge.logbook.telescope,
+  })
+
+  expect audit(records, Logbook(), @answered.map(number => command(number)), []) is none
 }
 
 // One leader and a bare majority get a network that works, and clients that keep asking.

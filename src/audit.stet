@@ -17,12 +17,18 @@ pub table Violation | description: Str {
 }
 
 // What one replica holds.
-pub data Record { logs: read Logs, order: [Execution], telescope: Telescope = Telescope {} }
+pub data Record { logs: read Logs, order: [Execution], telescope: Telescope }
 
 // An answer that reached its observer.
 pub data Told { command: Command, result: Result? }
 
-pub fn audit(records: [Record], answered: [Command]) -> Violation? {
+// Returns the first rule that it finds broken. The logbook is that of the longest order.
+pub fn audit(
+  records: [Record],
+  logbook: Logbook,
+  answered: [Command],
+  answers: [Told],
+) -> Violation? {
   furthest = records.max_by(record => record.order.size) else panic("a cluster has replicas")
   if records.any(record => record.order != furthest.order[..record.order.size]) {
     return :orders_differ
@@ -39,10 +45,6 @@ pub fn audit(records: [Record], answered: [Command]) -> Violation? {
   }
 
   if answered.any(command => not positions.has(command)) { return :answer_lost }
-  none
-}
-
-pub fn audit_logbook(logbook: Logbook, records: [Record], answers: [Told]) -> Violation? {
   if records.any(record => record.telescope != logbook.telescope_at(record.order.size)) {
     return :wrong_telescope
   }

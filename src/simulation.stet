@@ -3,7 +3,7 @@ part safety/genuine
 
 import random
 import ./agenda { Agenda }
-import ./audit { Record, Told, Violation, audit, audit_logbook }
+import ./audit { Record, Told, Violation, audit }
 import ./entries { Command, EntryId, ReplicaId, Side }
 import ./logbook { Logbook, are_distinct, telescope_after }
 import ./machine { Fault, Machine }
@@ -292,7 +292,7 @@ fn Simulation.outcome(self) -> Outcome {
     told_is_in_logbook(@machines, leader, told, commands, logbook)
   }
 
-  violation = audit(records, @answered) else audit_logbook(logbook, records, @told)
+  violation = audit(records, logbook, @answered, @told)
   Outcome {
     ended: min(@agenda.now, @deadline()),
     is_stalled: not (@is_finished() or @only_slow_are_behind()),
