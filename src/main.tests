@@ -1,4 +1,5 @@
 import server/scenarios { CommandResult, run_command, write_file }
+import ./script { Script }
 
 fn with_tool(scene: fn()) { scenarios.run(main, autostart: false, scene) }
 
@@ -59,7 +60,7 @@ test "a night that stalls ends with 1" with scenarios {
 fn conclude_broken_night() -> u8 {
   plan = Plan { loss: if Env.args().is_empty() { 0 } else { 100 }, patience: 1s }
   outcome = Outcome { ..run_night(plan), violation: :orders_differ }
-  conclude(plan, outcome, is_summary: true) catch e { panic("{e}") }
+  conclude(plan, outcome, :summary) catch e { panic("{e}") }
 }
 
 test "a night whose audit fails says so and ends with 3, even if it stalled" with scenarios {
@@ -547,7 +548,7 @@ test "a stall that the delays hide shows in the lateness" with scenarios {
 fn conclude_broken_logbook() -> u8 {
   plan = Plan { script: Script.read("0s ann claim") catch _ { panic("it's a good line") } }
   outcome = Outcome { ..run_night(plan), violation: :wrong_result }
-  conclude(plan, outcome, is_summary: false, is_logbook: true) catch e { panic("{e}") }
+  conclude(plan, outcome, :logbook) catch e { panic("{e}") }
 }
 
 test "a logbook whose audit fails is printed, and ends with 3" with scenarios {
