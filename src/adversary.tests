@@ -6,7 +6,7 @@ import ./audit { Record, audit }
 import ./cluster { Cluster, Packet }
 import ./entries { EntryId, ReplicaId, Value }
 import ./logbook { Logbook }
-import ./samples { command }
+import ./samples { command, everyone }
 
 const command_count = 4
 
@@ -103,14 +103,13 @@ test "the rules hold under any schedule, and a leader with a majority finishes" 
     for _ in 0..rng.below(150 * size) { adversary.act(edit cluster) }
     cluster.expect_rules_hold()
 
-    everyone: List<ReplicaId> = List.filled_by(size, id => id)
-    survivors = rng.sample(everyone[..2], 1) + rng.sample(everyone[2..], size / 2)
+    survivors = rng.sample(everyone(size)[..2], 1) + rng.sample(everyone(size)[2..], size / 2)
     cluster.recover(survivors)
     cluster.expect_rules_hold()
     for id in survivors { expect cluster.order(id).sorted() == [0, 1, 2, 3] }
 
     // What the others did before they were cut off still has to fit.
-    cluster.recover(everyone)
+    cluster.recover(everyone(size))
     cluster.expect_rules_hold()
     for id in 0..size { expect cluster.order(id) == cluster.order(survivors[0]) }
   }

@@ -1,8 +1,8 @@
 // A cluster whose messages a test delivers by hand.
 import ./entries { EntryId, ReplicaId, Value }
-import ./messages { Config, Input, Message, Timer }
+import ./messages { Input, Message, Timer }
 import ./replica { Replica }
-import ./samples { command }
+import ./samples { command, config_for }
 import ./takeover { Reason }
 
 pub const pilot: ReplicaId = 0
@@ -19,8 +19,7 @@ pub data Cluster {
 }
 
 pub fn Cluster.new(size: Size) -> Cluster {
-  config = Config { replicas: size, takeover_after: 10ms, resend_after: 20ms }
-  var cluster = Cluster { replicas: List.filled_by(size, id => Replica(id, config)) }
+  var cluster = Cluster { replicas: List.filled_by(size, id => Replica(id, config_for(size))) }
   for id in 0..size { cluster.give(id, :start) }
   cluster.in_flight.clear()
   cluster
@@ -69,6 +68,14 @@ pub fn Cluster.fire(edit self, id: ReplicaId, is_due: fn(Timer) -> Bool) {
   @timers.retain(set => not due.has(set))
   for (_, timer) in due { @give(id, :timer(timer)) }
 }
+
+pub fn Cluster.time_out(edit self, leader: ReplicaId) {
+  @fire(leader, timer => timer is :blocked(_, _))
+}
+
+pub fn Cluster.retry(edit self, leader: ReplicaId) { @fire(leader, timer => timer is :retry(_, _)) }
+
+pub fn Cluster.heartbeat(edit self, id: ReplicaId) { @fire(id, timer => timer is :heartbeat) }
 
 pub fn Cluster.restart(edit self, id: ReplicaId) {
   @timers.retain(((owner, _)) => owner != id)

@@ -1,26 +1,24 @@
 // A leader by itself, whose messages to its own replica never arrive.
 import ./logs { Accepted }
-import ./samples { c, command, p, placed, run }
-
-const config = Config { replicas: 3, takeover_after: 10ms, resend_after: 20ms }
+import ./samples { c, command, config_for, p, placed, run }
 
 test "an owner has recorded its decision by the time that it sends it, on either path" {
   after = each(0, 1)
   var logs = Logs(), out = List<Output>()
-  var leader = Leader(:pilot, config)
+  var leader = Leader(:pilot, config_for(3))
   leader.order(command(1), edit logs, edit out)
   leader.on_reply(0, p(1), :voted(0), edit logs, edit out)
   leader.on_reply(2, p(1), :voted(after), edit logs, edit out)
   expect logs.slot(p(1)).accepted == Accepted { ballot: 0, value: run(1, after) }
 
   out.clear()
-  _ = Leader.restart(:pilot, config, logs, edit out)
+  _ = Leader.restart(:pilot, config_for(3), logs, edit out)
   expect out.has(:send(2, :request(p(1), :accept(0, run(1, after)))))
 }
 
 test "a takeover chooses nothing until it has its own leader's report" {
   var logs = Logs(), out = List<Output>()
-  var leader = Leader(:copilot, config)
+  var leader = Leader(:copilot, config_for(3))
   leader.on_timer(:abandoned(0, 1), Merge(), edit logs, edit out)
   out.clear()
   agreed = Report { fast_accepted: placed(1, after: 0) }
@@ -36,7 +34,7 @@ test "a takeover chooses nothing until it has its own leader's report" {
 test "an owner that's outbid waits longer the higher the ballot, so duels die down" {
   (ballot, wait) = each((2, 40ms), (6, 120ms))
   var logs = Logs(), out = List<Output>()
-  var leader = Leader(:pilot, config)
+  var leader = Leader(:pilot, config_for(3))
   leader.order(command(1), edit logs, edit out)
   leader.on_reply(2, p(1), :refused(ballot), edit logs, edit out)
   out.clear()
@@ -47,7 +45,7 @@ test "an owner that's outbid waits longer the higher the ballot, so duels die do
 test "a leader that's outbid again waits four times as long, if a majority had replied to it" {
   (heard, wait): (List<ReplicaId>, Duration) = each(([0, 2], 160ms), ([0, 0], 80ms))
   var logs = Logs(), out = List<Output>()
-  var leader = Leader(:pilot, config)
+  var leader = Leader(:pilot, config_for(3))
   leader.order(command(1), edit logs, edit out)
   leader.on_reply(2, p(1), :refused(2), edit logs, edit out)
   for ballot in [0, 2] {
@@ -66,7 +64,7 @@ test "a leader that's outbid again waits four times as long, if a majority had r
 test "a long wait for a takeover goes on only while reminders come, and never past its end" {
   (reminded_for, expected) = each((0s, 2240ms), (5s, 7040ms), (1h, 10s))
   var logs = Logs(), out = List<Output>()
-  var leader = Leader(:pilot, config)
+  var leader = Leader(:pilot, config_for(3))
   leader.order(command(1), edit logs, edit out)
   leader.on_reply(2, p(1), :refused(500), edit logs, edit out)
   out.clear()
@@ -94,7 +92,7 @@ fn Leader.reminds(edit self, edit logs: Logs) -> Bool {
 
 test "a leader sends reminders from when it resends a takeover until it yields" {
   var logs = Logs(), out = List<Output>()
-  var leader = Leader(:copilot, config)
+  var leader = Leader(:copilot, config_for(3))
   leader.on_timer(:abandoned(0, 1), Merge(), edit logs, edit out)
   leader.order(command(1), edit logs, edit out)
   leader.on_timer(:retry(c(1), 0), Merge(), edit logs, edit out)
@@ -108,7 +106,7 @@ test "a leader sends reminders from when it resends a takeover until it yields" 
 
 test "an entry that blocks nothing gets the takeover timeout and four resend periods" {
   var logs = Logs(), out = List<Output>()
-  var leader = Leader(:copilot, config)
+  var leader = Leader(:copilot, config_for(3))
   logs.hear_of(:pilot, 2)
   for _ in 0..2 { leader.on_timer(:heartbeat, Merge(), edit logs, edit out) }
   expect out == [:set_timer(90ms, :abandoned(0, 2))]
@@ -116,7 +114,7 @@ test "an entry that blocks nothing gets the takeover timeout and four resend per
 
 test "a leader whose own entry is overdue takes nothing over as abandoned, and then waits again" {
   var logs = Logs(), out = List<Output>()
-  var leader = Leader(:copilot, config)
+  var leader = Leader(:copilot, config_for(3))
   logs.hear_of(:pilot, 1)
   leader.order(command(1), edit logs, edit out)
   for timer in [Timer.heartbeat, :retry(c(1), 0)] {

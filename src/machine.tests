@@ -1,10 +1,10 @@
-import ./samples { command }
+import ./samples { command, config_for }
 
 const pause = Fault { kind: :pause, replica: 0, from: 0s, length: 1s }
 const crash = Fault { ..pause, kind: :crash }
 
 fn running_pilot() -> Machine {
-  var machine = Machine(0, Config { replicas: 3, takeover_after: 10ms, resend_after: 20ms })
+  var machine = Machine(0, config_for(3))
   _ = machine.receive(:start)
   machine
 }

@@ -1,6 +1,31 @@
 import ./cluster { Cluster, copilot, pilot }
-import ./samples { c, command, p, placed, run }
+import ./samples { c, command, config_for, p, placed, run }
 import ./telescope { Action, Result, Telescope, Word, clear_filter }
+
+// The copilot is taking over P1, and only the pilot has promised so far.
+fn takeover_under_way() -> Cluster {
+  var cluster = Cluster(3)
+  cluster.submit(pilot, 1)
+  cluster.deliver(pilot, copilot)
+  cluster.in_flight.clear()
+  cluster.submit(copilot, 2)
+  cluster.settle([copilot, 2])
+  cluster.time_out(copilot)
+  cluster.deliver(copilot, pilot)
+  cluster.in_flight.retain(packet => packet.from == copilot)
+  cluster
+}
+
+// One observer's commands, which each leader gets in turn.
+fn Cluster.observe(edit self, actions: [Action]) -> List<Command> {
+  commands = List.filled_by(actions.size, n => Command { ..command(n), action: actions[n] })
+  for sent in commands {
+    for leader in [pilot, copilot] { @give(leader, :command(sent)) }
+    @settle([0, 1, 2])
+  }
+
+  commands
+}
 
 test "a proposal that a majority agrees with commits in one round trip" {
   var cluster = Cluster(3)
@@ -61,10 +86,6 @@ test "a command that's sent again after it ran is answered again" {
   cluster.answered.clear()
   cluster.submit(pilot, 1)
   expect cluster.answered == [1]
-}
-
-fn Cluster.time_out(edit self, leader: ReplicaId) {
-  @fire(leader, timer => timer is :blocked(_, _))
 }
 
 test "either leader takes over an entry that blocks it" {
@@ -129,8 +150,6 @@ test "an owner that has promised doesn't commit on late votes, and proposes its 
   expect cluster.order(each(0..5)) == [2, 1]
 }
 
-fn Cluster.retry(edit self, leader: ReplicaId) { @fire(leader, timer => timer is :retry(_, _)) }
-
 test "a request that was lost is sent again" {
   var cluster = Cluster(3)
   cluster.submit(pilot, 1)
@@ -141,7 +160,7 @@ test "a request that was lost is sent again" {
 }
 
 test "the wait between resends doubles, up to a limit" {
-  var replica = Replica(pilot, Config { replicas: 3, takeover_after: 10ms, resend_after: 20ms })
+  var replica = Replica(pilot, config_for(3))
   _ = replica.handle(:start)
   _ = replica.handle(:command(command(1)))
   for wait in [40ms, 80ms, 160ms, 320ms, 320ms] {
@@ -168,8 +187,6 @@ test "an owner yields to a takeover, and takes its entry back if that isn't fini
   expect cluster.takeovers == [(p(1), :owner_promised)]
   expect cluster.order(2) == [2, 1]
 }
-
-fn Cluster.heartbeat(edit self, id: ReplicaId) { @fire(id, timer => timer is :heartbeat) }
 
 test "a replica that missed more than one batch of commits catches up" {
   var cluster = Cluster(3)
@@ -226,20 +243,6 @@ test "a leader that restarts in its second round trip keeps the value that it as
   cluster.restart(pilot)
   cluster.settle([pilot, 3, 4])
   expect cluster.committed(pilot, p(1)) == run(1, after: 1)
-}
-
-// The copilot is taking over P1, and only the pilot has promised so far.
-fn takeover_under_way() -> Cluster {
-  var cluster = Cluster(3)
-  cluster.submit(pilot, 1)
-  cluster.deliver(pilot, copilot)
-  cluster.in_flight.clear()
-  cluster.submit(copilot, 2)
-  cluster.settle([copilot, 2])
-  cluster.time_out(copilot)
-  cluster.deliver(copilot, pilot)
-  cluster.in_flight.retain(packet => packet.from == copilot)
-  cluster
 }
 
 test "a leader that restarts doesn't interrupt a takeover of its entry" {
@@ -318,17 +321,6 @@ test "a blocked leader doesn't take over an entry whose command has run" {
   cluster.settle([copilot, 2])
   expect cluster.takeovers.map(((entry, _)) => entry) == [p(1)]
   expect cluster.order(copilot).last() == 2
-}
-
-// One observer's commands, which each leader gets in turn.
-fn Cluster.observe(edit self, actions: [Action]) -> List<Command> {
-  commands = List.filled_by(actions.size, n => Command { ..command(n), action: actions[n] })
-  for sent in commands {
-    for leader in [pilot, copilot] { @give(leader, :command(sent)) }
-    @settle([0, 1, 2])
-  }
-
-  commands
 }
 
 test "each replica's telescope changes once for each command, and survives a restart" {

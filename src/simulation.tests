@@ -1,6 +1,6 @@
 import ./machine { FaultKind }
 import ./plan { Percent }
-import ./samples { command, p, run }
+import ./samples { command, everyone, p, run }
 import ./script { Script }
 
 fn Outcome.longest_delay(self) -> Duration {
@@ -277,9 +277,8 @@ test "with a majority up, delays keep in proportion to the slowness, whoever is 
   var rng = random.new(seed)
   slow_by = 500ms + random_span(edit rng, 1s)
   plan = Plan { ..varied_plan(replicas, edit rng), commands: 4, slow_by, patience: 100 * slow_by }
-  everyone: List<ReplicaId> = List.filled_by(replicas, id => id)
-  down = rng.sample(everyone[2..], rng.between(0, (replicas - 1) / 2))
-  faults = everyone.filter(id => down.has(id) or rng.chance(0.5)).map(replica => Fault {
+  down = rng.sample(everyone(replicas)[2..], rng.between(0, (replicas - 1) / 2))
+  faults = everyone(replicas).filter(id => down.has(id) or rng.chance(0.5)).map(replica => Fault {
     kind: if down.has(replica) { :crash } else { :slow },
     replica,
     from: random_span(edit rng, 20ms),
@@ -497,11 +496,10 @@ fn leaderless(
   until: Duration,
   edit rng: random.Rng,
 ) -> List<Fault> {
-  everyone: List<ReplicaId> = List.filled_by(replicas, id => id)
-  var late = rng.sample(everyone[..2], if rng.chance(0.7) { 1 } else { 0 })
-  late.append(rng.sample(everyone[2..], rng.between(0, (replicas - 1) / 2 - late.size)))
+  var late = rng.sample(everyone(replicas)[..2], if rng.chance(0.7) { 1 } else { 0 })
+  late.append(rng.sample(everyone(replicas)[2..], rng.between(0, (replicas - 1) / 2 - late.size)))
   var faults = List<Fault>()
-  for id in everyone {
+  for id in everyone(replicas) {
     if id >= 2 and rng.chance(0.5) { continue }
     back: Duration? = if not late.has(id) {
       until
@@ -578,9 +576,8 @@ fn long_trouble(
   }
 
   // At the end, a leader is lost or comes straight back, and so may some followers be.
-  everyone: List<ReplicaId> = List.filled_by(replicas, id => id)
-  followers = rng.sample(everyone[2..], rng.between(0, (replicas - 1) / 2 - 1))
-  for replica in rng.sample(everyone[..2], 1) + followers {
+  followers = rng.sample(everyone(replicas)[2..], rng.between(0, (replicas - 1) / 2 - 1))
+  for replica in rng.sample(everyone(replicas)[..2], 1) + followers {
     back: Duration? = if rng.chance(0.7) { none } else { until }
     faults.append(absence(replica, until - any_span(edit rng), back, edit rng))
   }

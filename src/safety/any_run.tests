@@ -1,8 +1,8 @@
-import ../samples { command, p, run }
+import ../samples { command, config_for, p, run }
 
 // The proofs would be empty if no run could get anywhere.
 test "a run that delivers all that's sent executes and answers a command" {
-  var night = Run(Config { replicas: 3, takeover_after: 10ms, resend_after: 20ms })
+  var night = Run(config_for(3))
   for id in 0..3 { night.give(id, :start) }
   night.give(0, :command(command(1)))
   var delivered = 0
