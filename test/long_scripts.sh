@@ -1,6 +1,7 @@
 #!/bin/sh
 # Runs long scripts through the built program, and checks their logbooks against a plain model.
 set -e
+. "$(dirname "$0")/checks.sh"
 
 # Replays a logbook's commands as the script wrote them, and prints the logbook that they should give.
 # With an idle limit, in milliseconds, it takes each command to have been sent at its scripted time.
@@ -62,7 +63,7 @@ script 20000 1000 0 > night
 for who in pilot copilot; do
   check --pause $who@2ms+30ms --crash $who@60ms+5ms --slow $who@70ms
   "$PROGRAM" --script night --pause $who@2ms+30ms --crash $who@60ms+5ms --slow $who@70ms > report
-  awk '$1 == "delays" { seen = 1; longest = $NF + 0 } END { exit !(seen && longest <= 25) }' report
+  delays_are_within_bound report
 done
 
 # With one faulty machine, each command is answered before the next is due, and so is sent on time.
