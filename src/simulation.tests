@@ -1,31 +1,11 @@
 import ./machine { FaultKind }
+import ./nights/checks { expect_complete, expect_follows, longest_delay }
+import ./nights/draws {
+  Replicas, UpToNine, absence, any_span, random_script, troubles, varied_plan,
+}
 import ./plan { Percent }
 import ./samples { command, everyone, p, run }
 import ./script { Script }
-
-fn Outcome.longest_delay(self) -> Duration {
-  @trips.values().filter_map(trip => trip.answer?.delay).max() else 0s
-}
-
-// Every command ran on every machine that isn't lost for good, and none ran before one that had
-// been answered by the time it was sent.
-fn expect_complete(plan: Plan, outcome: Outcome) {
-  expect outcome.violation is none
-  expect not outcome.is_stalled
-  expect outcome.order.size == plan.command_count() and outcome.trips.size == plan.command_count()
-  lost = outcome.faults.filter(fault => fault.kind != :slow and fault.length is none)
-  for id, count in outcome.executed {
-    expect count == plan.command_count() or lost.any(fault => fault.replica == id)
-  }
-
-  var latest_sent = 0s
-  for execution in outcome.order {
-    trip = outcome.trips[execution.command.unstamped()]
-    expect execution.command.sent == trip.sent
-    latest_sent = max(latest_sent, trip.sent)
-    expect trip.answer is some(answer) and trip.sent + answer.delay >= latest_sent
-  }
-}
 
 test "a quiet night needs no takeovers" (seed: Int) {
   plan = Plan { seed, clients: 3, commands: 40 }
@@ -33,7 +13,7 @@ test "a quiet night needs no takeovers" (seed: Int) {
   expect_complete(plan, outcome)
   expect outcome.executed == [40, 40, 40]
   expect outcome.takeovers == []
-  expect outcome.longest_delay() < 15ms
+  expect longest_delay(outcome) < 15ms
 }
 
 test "a seed gives the same night again, and another seed doesn't" {
@@ -81,7 +61,7 @@ test "a slow machine delays each message that it sends or receives" {
   (replica, delay) = each((0, 8ms), (2, 4ms))
   plan = Plan { clients: 1, commands: 1, latency: 0s, slow_by: 2ms }
   faults = [Fault { kind: :crash, replica: 1, from: 0s }, Fault { kind: :slow, replica, from: 0s }]
-  expect run_night(plan, faults).longest_delay() == delay
+  expect longest_delay(run_night(plan, faults)) == delay
 }
 
 test "a timer that was set before a crash does nothing after it" {
@@ -103,7 +83,6 @@ test "chaos strikes every machine in every way, for up to ten resend periods" {
   expect lengths.size == 300 and lengths.max() is some(longest) and 190ms < longest <= 200ms
 }
 
-type Replicas = Size where 3 <= it <= 6
 type Moments = u16 where it <= 50_000
 
 // The bound is the takeover timeout of 10ms, and ten messages that take at most 1.5ms each: one
@@ -121,37 +100,7 @@ test "no one machine holds a command up for long, whatever befalls it" (
   fault = Fault { kind, replica: Int(victim) % replicas, from: Int(micros) * 1us, length }
   outcome = run_night(plan, [fault])
   expect_complete(plan, outcome)
-  expect outcome.longest_delay() <= 25ms
-}
-
-// Up to 40 faults on one machine, which may overlap. Each night has its own pace, from faults that
-// are shorter than a message to ones that outlast every timer. The last may never end.
-fn troubles(replica: ReplicaId, edit rng: random.Rng) -> List<Fault> {
-  paces = [1ms, 4ms, 12ms, 30ms, 150ms]
-  longest = paces[rng.below(paces.size)]
-  longest_lull = paces[rng.below(paces.size)]
-  var faults = List<Fault>(), from = random_span(edit rng, 20ms)
-  for _ in 0..rng.between(1, 40) {
-    kind = [FaultKind.crash, :crash, :pause, :slow][rng.below(4)]
-    length = random_span(edit rng, longest)
-    faults.push(Fault { kind, replica, from, length })
-    from += random_span(edit rng, longest_lull) + if rng.chance(0.7) { length } else { 0s }
-  }
-
-  if rng.chance(0.3) { faults[faults.size - 1].length = none }
-  faults
-}
-
-fn varied_plan(replicas: Size, edit rng: random.Rng) -> Plan {
-  clients = rng.between(1, 5)
-  Plan {
-    seed: rng.below(1_000_000),
-    replicas,
-    clients,
-    commands: 12 * clients,
-    gap: random_span(edit rng, 8ms),
-    slow_by: random_span(edit rng, [3ms, 15ms, 100ms][rng.below(3)]),
-  }
+  expect longest_delay(outcome) <= 25ms
 }
 
 test "no one machine holds a command up for longer by failing many times, in many ways" (
@@ -164,7 +113,7 @@ test "no one machine holds a command up for longer by failing many times, in man
     plan = varied_plan(replicas, edit rng)
     outcome = run_night(plan, troubles(victim, edit rng))
     expect_complete(plan, outcome)
-    expect outcome.longest_delay() <= 25ms
+    expect longest_delay(outcome) <= 25ms
   }
 }
 
@@ -186,7 +135,7 @@ test "no one machine stalls the night, however slow it is and however short the 
     last = Fault { kind: last_kind, replica: victim, from: random_span(edit rng, 100ms) }
     outcome = run_night(plan, troubles(victim, edit rng) + [last])
     expect not outcome.is_stalled and outcome.violation is none
-    expect outcome.longest_delay() <= 25ms
+    expect longest_delay(outcome) <= 25ms
     for id, count in outcome.executed { expect id == victim or count == plan.commands }
   }
 }
@@ -205,7 +154,7 @@ test "the bound also holds with many replicas or many observers, whichever machi
     plan = Plan { ..varied_plan(replicas, edit rng), clients, commands: 5 * clients }
     outcome = run_night(plan, troubles(victim, edit rng))
     expect_complete(plan, outcome)
-    expect outcome.longest_delay() <= 25ms
+    expect longest_delay(outcome) <= 25ms
   }
 }
 
@@ -230,9 +179,9 @@ test "a leader whose faults all end finishes the night, whenever the other is lo
 test "without takeovers, a paused leader does stall the night" {
   plan = Plan { clients: 4, commands: 60, gap: 0s }
   pause = Fault { kind: :pause, replica: each(0..2), from: 20ms, length: 500ms }
-  expect run_night(Plan { ..plan, takeover_after: 1h }, [pause]).longest_delay() > 450ms
+  expect longest_delay(run_night(Plan { ..plan, takeover_after: 1h }, [pause])) > 450ms
   outcome = run_night(plan, [pause])
-  expect outcome.longest_delay() <= 25ms and outcome.takeovers != []
+  expect longest_delay(outcome) <= 25ms and outcome.takeovers != []
   expect outcome.executed == [60, 60, 60]
 }
 
@@ -286,7 +235,7 @@ test "with a majority up, delays keep in proportion to the slowness, whoever is 
 
   outcome = run_night(plan, faults)
   expect_complete(plan, outcome)
-  expect outcome.longest_delay() <= 100 * slow_by
+  expect longest_delay(outcome) <= 100 * slow_by
 }
 
 test "a takeover that's very slow isn't mistaken for one that has stopped, even with heavy loss" {
@@ -301,31 +250,6 @@ test "leaders that vie through a long outage don't wait long for each other afte
   plan = Plan { replicas: 5, patience: 5s }
   outage = [2, 3, 4].map(replica => Fault { kind: :crash, replica, from, length: 1m })
   expect_complete(plan, run_night(plan, outage + [Fault { kind: :crash, replica: lost, from: 1m }]))
-}
-
-// Up to six observers, who often act at the same instant, or before they've had their last answer.
-fn random_script(edit rng: random.Rng) -> Script {
-  actions = ["claim", "claim", "release", "slew M31", "slew M42", "filter R", "expose", "expose"]
-  var times = List.filled(rng.between(1, 6), 0s), text = ""
-  for _ in 0..40 {
-    observer = rng.below(times.size)
-    times[observer] += [0s, 1ms, 5ms, 10ms, 60ms][rng.below(5)]
-    text.add("{times[observer]} o{observer} {actions[rng.below(actions.size)]}\n")
-  }
-
-  Script.read(text)
-}
-
-// Each of the script's commands ran, and was sent at its time or on its observer's last answer.
-fn expect_follows(script: Script, outcome: Outcome) {
-  expect Set.of(outcome.order.map(execution => execution.command.unstamped()))
-    == Set.of(script.cues.map(cue => cue.command))
-  var last_answers = List.filled(script.observer_count(), 0s)
-  for cue in script.cues {
-    trip = outcome.trips[cue.command]
-    expect trip.sent == max(cue.at, last_answers[cue.command.client])
-    last_answers[cue.command.client] = trip.sent + (trip.answer?.delay else panic("no answer"))
-  }
 }
 
 test "a script is followed through any mix of faults that end" (
@@ -350,7 +274,7 @@ test "no one machine holds a scripted command up for long" (seed: u64, replicas:
     outcome = run_night(plan, troubles(victim, edit rng))
     expect_complete(plan, outcome)
     expect_follows(script, outcome)
-    expect outcome.longest_delay() <= 25ms
+    expect longest_delay(outcome) <= 25ms
   }
 }
 
@@ -464,30 +388,6 @@ test "of two claims at one instant, only one takes an idle telescope" (seed: Int
   expect expect_taken_when_idle(outcome, 1s) == 1
 }
 
-// Keeps a machine out for the whole of a stretch, by crashes and pauses that overlap or touch.
-fn absence(
-  replica: ReplicaId,
-  from: Duration,
-  until: Duration?,
-  edit rng: random.Rng,
-) -> List<Fault> {
-  kinds = [FaultKind.crash, :pause]
-  end = until else return [Fault { kind: kinds[rng.below(2)], replica, from }]
-  var faults = List<Fault>(), covered = from
-  for left in reverse 0..rng.between(1, 3) {
-    start = if rng.chance(0.5) { covered } else { from + random_span(edit rng, covered - from) }
-    covered = if left == 0 { end } else { covered + random_span(edit rng, end - covered) }
-    faults.push(Fault { kind: kinds[rng.below(2)], replica, from: start, length: covered - start })
-  }
-
-  faults
-}
-
-// From nothing to longer than any timer, with each scale as likely as the next.
-fn any_span(edit rng: random.Rng) -> Duration {
-  random_span(edit rng, [0s, 3ms, 10ms, 30ms, 100ms, 1s][rng.below(6)])
-}
-
 // Both leaders are out from `from` until `until`, when one or both return. Any follower may be out
 // too, but a majority is up from then on.
 fn leaderless(
@@ -526,8 +426,6 @@ fn script_around(times: [Duration], edit rng: random.Rng) -> Script {
 
   Script.read(text)
 }
-
-type UpToNine = Size where 3 <= it <= 9
 
 test "a command that's first sent while both leaders are out runs before all that are sent later" (
   seed: u64,
