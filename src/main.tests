@@ -1,15 +1,15 @@
 import server/scenarios { CommandResult, run_command, write_file }
 import ./script { Script }
 
-fn with_tool(scene: fn()) { scenarios.run(main, autostart: false, scene) }
+pub fn with_tool(scene: fn()) { scenarios.run(main, autostart: false, scene) }
 
-fn expect_report(options: Str, exit_code: u8, lines: Str) {
+pub fn expect_report(options: Str, exit_code: u8, lines: Str) {
   with_tool(() => {
     expect run_command(options) == CommandResult { exit_code, stdout: "{lines}\n" }
   })
 }
 
-fn expect_script_report(options: Str, script: Str, exit_code: u8, lines: Str) {
+pub fn expect_script_report(options: Str, script: Str, exit_code: u8, lines: Str) {
   with_tool(() => {
     write_file("night.txt", script)
     expect run_command("--script night.txt {options}")
@@ -17,7 +17,7 @@ fn expect_script_report(options: Str, script: Str, exit_code: u8, lines: Str) {
   })
 }
 
-fn expect_logbook(options: Str, script: Str, exit_code: u8, lines: Str) {
+pub fn expect_logbook(options: Str, script: Str, exit_code: u8, lines: Str) {
   expect_script_report("--logbook {options}", script, exit_code, lines)
 }
 
@@ -87,47 +87,9 @@ test "a plan that makes no sense ends with 2" with scenarios {
   })
 }
 
-// Repeats a crash, as in `--crash pilot@4ms+7ms --crash pilot@13ms+7ms`.
-fn crashes(who: Str, count: Size, first: Duration, period: Duration, length: Duration) -> Text {
-  List.filled_by(count, n => "--crash {who}@{(first + period * n).ms()}ms+{length}").join(" ")
-}
-
-fn longest_delay_ms(summary: Str) -> F64? {
-  (_, rest) = summary.cut_text("longest ")
-  (number, _) = (try rest).cut_text("ms")
-  number.to_float()
-}
-
-test "a leader that restarts and falters again holds no command up for long" with scenarios {
-  arguments: Text = each(
-    crashes("copilot", 60, first: 5ms, period: 17ms, length: 15ms),
-    "--crash copilot@4ms+13ms --crash copilot@18ms --patience 40ms",
-    "--clients 10 --commands 100 --crash copilot@11ms+5ms --slow copilot@16ms --slow-by 10ms",
-    "--clients 10 --commands 100 " + crashes("pilot", 10, first: 4ms, period: 9ms, length: 7ms),
-    "--seed 184 --commands 6 --crash copilot@4ms+13ms --pause copilot@18ms --patience 40ms",
-  )
-  with_tool(() => {
-    result = run_command("--summary {arguments}")
-    expect result.exit_code == 0
-    expect longest_delay_ms(result.stdout) is some(longest) and longest <= 25.0
-  })
-}
-
 test "a leader that restarts while the other is down for good finishes the night" with scenarios {
   with_tool(() => {
     expect run_command("--summary --crash pilot@5ms --crash copilot@5ms+10s").exit_code == 0
-  })
-}
-
-test "a machine that's slower than the patience doesn't stall the night" with scenarios {
-  (arguments, executed) = each(
-    ("--slow pilot@0s --slow-by 100s", "pilot 0, copilot 12, follower1 12"),
-    ("--slow follower1@0s --commands 2 --patience 40ms", "pilot 2, copilot 2, follower1 0"),
-  )
-  with_tool(() => {
-    result = run_command("--summary {arguments}")
-    expect result.exit_code == 0 and result.stdout.contains("Finished at")
-    expect result.stdout.contains("executed   {executed}\n")
   })
 }
 

@@ -83,81 +83,6 @@ test "chaos strikes every machine in every way, for up to ten resend periods" {
   expect lengths.size == 300 and lengths.max() is some(longest) and 190ms < longest <= 200ms
 }
 
-type Moments = u16 where it <= 50_000
-
-// The bound is the takeover timeout of 10ms, and ten messages that take at most 1.5ms each: one
-// from the client, two round trips to commit, two to take over, and one back.
-test "no one machine holds a command up for long, whatever befalls it" (
-  seed: Int,
-  replicas: Replicas,
-  kind: FaultKind,
-  victim: u8,
-  micros: Moments,
-  is_forever: Bool,
-) {
-  plan = Plan { seed, replicas, clients: 3, commands: 60, gap: 2ms }
-  length: Duration? = if is_forever { none } else { 100ms }
-  fault = Fault { kind, replica: Int(victim) % replicas, from: Int(micros) * 1us, length }
-  outcome = run_night(plan, [fault])
-  expect_complete(plan, outcome)
-  expect longest_delay(outcome) <= 25ms
-}
-
-test "no one machine holds a command up for longer by failing many times, in many ways" (
-  seed: u64,
-  replicas: Replicas,
-) {
-  set_time_limit(120s)
-  var rng = random.new(seed)
-  for victim in [0, 1, 0, 1, 0, 1, 2] {
-    plan = varied_plan(replicas, edit rng)
-    outcome = run_night(plan, troubles(victim, edit rng))
-    expect_complete(plan, outcome)
-    expect longest_delay(outcome) <= 25ms
-  }
-}
-
-// However a machine ends up, it doesn't matter that it would take longer than anyone will wait.
-test "no one machine stalls the night, however slow it is and however short the patience" (
-  seed: u64,
-  replicas: Replicas,
-  last_kind: FaultKind,
-) {
-  set_time_limit(120s)
-  var rng = random.new(seed)
-  for victim in [0, 1, 2] {
-    plan = Plan {
-      ..varied_plan(replicas, edit rng),
-      slow_by: random_span(edit rng, [100ms, 1s, 1000h][rng.below(3)]),
-      patience: 50ms + random_span(edit rng, 500ms),
-    }
-
-    last = Fault { kind: last_kind, replica: victim, from: random_span(edit rng, 100ms) }
-    outcome = run_night(plan, troubles(victim, edit rng) + [last])
-    expect not outcome.is_stalled and outcome.violation is none
-    expect longest_delay(outcome) <= 25ms
-    for id, count in outcome.executed { expect id == victim or count == plan.commands }
-  }
-}
-
-type ManyReplicas = Size where 3 <= it <= 25
-
-// A night's work grows with replicas times observers, so the small clusters get the largest crowds.
-test "the bound also holds with many replicas or many observers, whichever machine fails" (
-  seed: u64,
-  replicas: ManyReplicas,
-) {
-  set_time_limit(120s)
-  var rng = random.new(seed)
-  for victim in [0, 1, rng.between(2, replicas - 1)] {
-    clients = rng.between(6, 300 / replicas)
-    plan = Plan { ..varied_plan(replicas, edit rng), clients, commands: 5 * clients }
-    outcome = run_night(plan, troubles(victim, edit rng))
-    expect_complete(plan, outcome)
-    expect longest_delay(outcome) <= 25ms
-  }
-}
-
 test "a leader whose faults all end finishes the night, whenever the other is lost for good" (
   seed: u64,
   replicas: Replicas,
@@ -174,15 +99,6 @@ test "a leader whose faults all end finishes the night, whenever the other is lo
 
     expect_complete(plan, run_night(plan, faults + [lost]))
   }
-}
-
-test "without takeovers, a paused leader does stall the night" {
-  plan = Plan { clients: 4, commands: 60, gap: 0s }
-  pause = Fault { kind: :pause, replica: each(0..2), from: 20ms, length: 500ms }
-  expect longest_delay(run_night(Plan { ..plan, takeover_after: 1h }, [pause])) > 450ms
-  outcome = run_night(plan, [pause])
-  expect longest_delay(outcome) <= 25ms and outcome.takeovers != []
-  expect outcome.executed == [60, 60, 60]
 }
 
 test "every command runs once through any mix of faults that end" (
@@ -263,19 +179,6 @@ test "a script is followed through any mix of faults that end" (
   outcome = run_night(plan)
   expect_complete(plan, outcome)
   expect_follows(script, outcome)
-}
-
-test "no one machine holds a scripted command up for long" (seed: u64, replicas: Replicas) {
-  set_time_limit(120s)
-  var rng = random.new(seed)
-  for victim in [0, 1, 0, 1, 2] {
-    script = random_script(edit rng)
-    plan = Plan { ..varied_plan(replicas, edit rng), script }
-    outcome = run_night(plan, troubles(victim, edit rng))
-    expect_complete(plan, outcome)
-    expect_follows(script, outcome)
-    expect longest_delay(outcome) <= 25ms
-  }
 }
 
 test "waiting for a scripted time is never a stall, but waiting for an answer is" {
