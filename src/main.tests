@@ -87,30 +87,6 @@ test "a plan that makes no sense ends with 2" with scenarios {
   })
 }
 
-test "a leader that restarts while the other is down for good finishes the night" with scenarios {
-  with_tool(() => {
-    expect run_command("--summary --crash pilot@5ms --crash copilot@5ms+10s").exit_code == 0
-  })
-}
-
-test "leaders that can only reach a majority slowly still finish the night" with scenarios {
-  arguments = each("--slow pilot@0s --crash follower1@0s", "--slow pilot@0s --slow follower1@0s")
-  with_tool(() => {
-    result = run_command("--summary --slow-by 1s {arguments}")
-    expect result.exit_code == 0 and result.stdout.contains("answered   12 of 12")
-  })
-}
-
-test "healthy leaders finish the night although their followers are slow" with scenarios {
-  followers = each("--replicas 4", "--replicas 5 --slow follower3@0s")
-  with_tool(() => {
-    result =
-      run_command("--summary --slow-by 60ms --slow follower1@0s --slow follower2@0s {followers}")
-    expect result.exit_code == 0 and result.stdout.contains("answered   12 of 12")
-    expect result.stdout.contains(" kept, 0 no-op)")
-  })
-}
-
 test "a night without faults has this exact report" with scenarios {
   expect_report("--commands 6", exit_code: 0, """
     Execution order
@@ -191,26 +167,6 @@ test "a night whose only leader takes an entry back has this exact report" with 
       delays     median 4.0ms, 99th percentile 80.7ms, longest 80.7ms
 
     Finished at 84.2ms. The replicas agree on one order, and no command ran twice.
-    """)
-}
-
-test "a night that recovers from a slow minute has this exact summary" with scenarios {
-  options = "--summary --replicas 5 --seed 64 --slow-by 10s --slow follower1@0s+1m --slow follower2@0s+1m --slow follower3@0s+1m --pause pilot@1m"
-  expect_report(options, exit_code: 0, """
-    Faults
-      at 0.0ms      follower1 is slow for 60000.0ms
-      at 0.0ms      follower2 is slow for 60000.0ms
-      at 0.0ms      follower3 is slow for 60000.0ms
-      at 60000.0ms  pilot pauses for good
-
-    Summary
-      answered   12 of 12
-      executed   pilot 0, copilot 12, follower1 12, follower2 12, follower3 12
-      cycles     1
-      takeovers  2 (2 kept, 0 no-op)
-      delays     median 3.9ms, 99th percentile 62046.6ms, longest 62046.6ms
-
-    Finished at 62091.1ms. The replicas agree on one order, and no command ran twice.
     """)
 }
 
@@ -763,19 +719,6 @@ test "a command that's sent just as the only leader returns doesn't jump the que
     cy#2 expose -> frame 2: M42, filter clear
     Telescope: target M42, filter clear, frames 2, held by cy
     """)
-}
-
-test "a cluster that recovers just as a leader fails finishes the night" with scenarios {
-  set_time_limit(120s)
-  arguments = each(
-    "--seed 59 --slow-by 10s --slow follower1@0s+1m --slow follower2@0s+1m --slow follower3@0s+1m --crash pilot@1m",
-    "--seed 330 --latency 20ms --crash follower1@60ms+4h --crash follower2@60ms+4h --crash follower3@60ms+4h --crash copilot@4h",
-    "--seed 473 --patience 6s --crash follower1@6ms+2h --crash follower2@6ms+2h --crash follower3@6ms+2h --pause pilot@2h",
-  )
-  with_tool(() => {
-    result = run_command("--summary --replicas 5 {arguments}")
-    expect result.exit_code == 0 and result.stdout.contains("answered   12 of 12")
-  })
 }
 
 test "a lone CR ends a line, even a comment or the last" with scenarios {

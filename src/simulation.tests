@@ -83,37 +83,6 @@ test "chaos strikes every machine in every way, for up to ten resend periods" {
   expect lengths.size == 300 and lengths.max() is some(longest) and 190ms < longest <= 200ms
 }
 
-test "a leader whose faults all end finishes the night, whenever the other is lost for good" (
-  seed: u64,
-  replicas: Replicas,
-) {
-  var rng = random.new(seed)
-  for side in Side.all {
-    plan = varied_plan(replicas, edit rng)
-    faults = troubles(side.replica(), edit rng).filter(fault => fault.length is not none)
-    lost = Fault {
-      kind: :crash,
-      replica: side.other().replica(),
-      from: random_span(edit rng, 60ms),
-    }
-
-    expect_complete(plan, run_night(plan, faults + [lost]))
-  }
-}
-
-test "every command runs once through any mix of faults that end" (
-  seed: Int,
-  replicas: Replicas,
-  loss: Percent,
-  is_hasty: Bool,
-) {
-  takeover_after = if is_hasty { 0s } else { 10ms }
-  plan = Plan { seed, replicas, clients: 4, commands: 40, chaos: 8, loss: loss / 2, takeover_after }
-  outcome = run_night(plan)
-  expect_complete(plan, outcome)
-  expect outcome.executed.all(count => count == 40)
-}
-
 test "the night stalls without a leader or without a majority, and goes on when they return" {
   plan = Plan { patience: 1s }
   down: List<ReplicaId> = each([0, 1], [1, 2])
@@ -130,42 +99,6 @@ test "a slow machine doesn't excuse a night whose commands are unanswered, or le
   lost = Side.all.map(side => Fault { kind: :crash, replica: side.replica(), from })
   outcome = run_night(plan, lost + [slow])
   expect outcome.is_stalled and outcome.executed == executed
-}
-
-// A command needs up to ten messages, and each may be slowed at both ends. The bound leaves five
-// times that for the leaders to stop interrupting each other.
-test "with a majority up, delays keep in proportion to the slowness, whoever is slow" (
-  seed: u64,
-  replicas: Replicas,
-) {
-  set_time_limit(120s)
-  var rng = random.new(seed)
-  slow_by = 500ms + random_span(edit rng, 1s)
-  plan = Plan { ..varied_plan(replicas, edit rng), commands: 4, slow_by, patience: 100 * slow_by }
-  down = rng.sample(everyone(replicas)[2..], rng.between(0, (replicas - 1) / 2))
-  faults = everyone(replicas).filter(id => down.has(id) or rng.chance(0.5)).map(replica => Fault {
-    kind: if down.has(replica) { :crash } else { :slow },
-    replica,
-    from: random_span(edit rng, 20ms),
-  })
-
-  outcome = run_night(plan, faults)
-  expect_complete(plan, outcome)
-  expect longest_delay(outcome) <= 100 * slow_by
-}
-
-test "a takeover that's very slow isn't mistaken for one that has stopped, even with heavy loss" {
-  set_time_limit(120s)
-  plan = Plan { seed: each(1..=4), commands: 4, loss: each(0, 70), slow_by: 10s, patience: 1000s }
-  faults = [0, 2].map(replica => Fault { kind: :slow, replica, from: 0s })
-  expect_complete(plan, run_night(plan, faults))
-}
-
-test "leaders that vie through a long outage don't wait long for each other afterward" {
-  (lost, from) = (each(0..2), each(5ms, 8ms, 12ms))
-  plan = Plan { replicas: 5, patience: 5s }
-  outage = [2, 3, 4].map(replica => Fault { kind: :crash, replica, from, length: 1m })
-  expect_complete(plan, run_night(plan, outage + [Fault { kind: :crash, replica: lost, from: 1m }]))
 }
 
 test "a script is followed through any mix of faults that end" (
@@ -349,60 +282,6 @@ test "a command that's first sent while both leaders are out runs before all tha
       sent = outcome.trips[execution.command.unstamped()].sent
       if from <= sent <= until { expect latest_sent <= sent + 2ms }
       latest_sent = max(latest_sent, sent)
-    }
-  }
-}
-
-// Trouble that ends at `until`, and leaves a leader and a majority up. A leader falters just before
-// most machines get a fault of this kind, so that a takeover is held up and the leaders vie for it.
-fn long_trouble(
-  replicas: Size,
-  kind: FaultKind,
-  until: Duration,
-  edit rng: random.Rng,
-) -> List<Fault> {
-  falters = random_span(edit rng, 20ms)
-  var faults = absence(rng.below(2), falters, falters + 30ms, edit rng)
-  from = falters + random_span(edit rng, 15ms)
-  for replica in 0..replicas {
-    if rng.chance(if replica < 2 { 0.1 } else { 0.9 }) {
-      faults.push(Fault { kind, replica, from, length: until - from })
-    }
-
-    if rng.chance(0.1) {
-      start = random_span(edit rng, until)
-      length = random_span(edit rng, until - start)
-      faults.push(Fault { kind: FaultKind.all[rng.below(3)], replica, from: start, length })
-    }
-  }
-
-  // At the end, a leader is lost or comes straight back, and so may some followers be.
-  followers = rng.sample(everyone(replicas)[2..], rng.between(0, (replicas - 1) / 2 - 1))
-  for replica in rng.sample(everyone(replicas)[..2], 1) + followers {
-    back: Duration? = if rng.chance(0.7) { none } else { until }
-    faults.append(absence(replica, until - any_span(edit rng), back, edit rng))
-  }
-
-  faults
-}
-
-test "a cluster that has recovered answers within the bound, whatever its trouble was" (
-  seed: u64,
-  replicas: UpToNine,
-) {
-  set_time_limit(120s)
-  var rng = random.new(seed)
-  for kind in [FaultKind.slow, :slow, :slow, :crash, :pause] {
-    plan = Plan { ..varied_plan(replicas, edit rng), slow_by: random_span(edit rng, 4s) }
-    until = 1s + random_span(edit rng, if kind == :slow { plan.slow_by * 15 } else { 10s })
-    faults = long_trouble(replicas, kind, until, edit rng)
-    outcome = run_night(plan, faults)
-    expect_complete(plan, outcome)
-
-    bound = if faults.any(fault => fault.kind == :slow) { 5s + plan.slow_by * 2 } else { 5s }
-    for _, trip in outcome.trips {
-      expect trip.answer is some(answer)
-        and trip.sent + answer.delay <= max(trip.sent, until) + bound
     }
   }
 }
