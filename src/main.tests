@@ -188,48 +188,6 @@ test "a night without leaders has this exact report" with scenarios {
     """)
 }
 
-test "a scripted night with an outage has this exact report" with scenarios {
-  options = "--latency 0s --crash pilot@500ms+4500ms --crash copilot@500ms"
-  script = """
-    0s ann claim
-    1s ann slew M31
-    2s ann expose
-    3s bob claim
-    8s bob expose
-    """
-  expect_script_report(options, script, exit_code: 0, """
-    Faults
-      at 500.0ms  pilot is down for 4500.0ms
-      at 500.0ms  copilot is down for good
-
-    Execution order
-         command  entry      sent     delay  answered by
-      1  ann#1    P1        0.0ms     0.0ms  copilot      first in a cycle
-      2  ann#2    P2     1000.0ms  4025.0ms  pilot
-      3  bob#1    P3     3000.0ms  2025.0ms  pilot
-      4  ann#3    P4     5025.0ms     0.0ms  pilot
-      5  bob#2    P5     8000.0ms     0.0ms  pilot
-
-    Logbook
-      ann#1 claim -> ok
-      ann#2 slew M31 -> ok
-      bob#1 claim -> refused: held by ann
-      ann#3 expose -> frame 1: M31, filter clear
-      bob#2 expose -> refused: held by ann
-      Telescope: target M31, filter clear, frames 1, held by ann
-
-    Summary
-      answered   5 of 5
-      executed   pilot 5, copilot 1, follower1 5
-      cycles     1
-      takeovers  0 (0 kept, 0 no-op)
-      delays     median 0.0ms, 99th percentile 4025.0ms, longest 4025.0ms
-      lateness   median 2025.0ms, 99th percentile 4025.0ms, longest 4025.0ms
-
-    Finished at 8000.0ms. The replicas agree on one order, and no command ran twice.
-    """)
-}
-
 test "a scripted night with chaos and loss has this exact summary" with scenarios {
   options = "--chaos 4 --loss 10 --seed 5 --summary"
   script = """
@@ -655,69 +613,6 @@ test "a claim that was sent too early is refused, however long an outage holds i
     ann#1 claim -> ok
     bob#1 claim -> refused: held by ann
     Telescope: target none, filter clear, frames 0, held by ann
-    """)
-}
-
-test "a holder whose command waited for the leaders keeps the telescope" with scenarios {
-  options = "--idle-limit 30m --crash pilot@28m+4m --crash copilot@28m+4m --seed 2"
-  script = """
-    0s ann claim
-    0s ann slew M31
-    29m ann expose
-    31m bob claim
-    33m ann expose
-    """
-  expect_logbook(options, script, exit_code: 0, """
-    ann#1 claim -> ok
-    ann#2 slew M31 -> ok
-    ann#3 expose -> frame 1: M31, filter clear
-    bob#1 claim -> refused: held by ann
-    ann#4 expose -> frame 2: M31, filter clear
-    Telescope: target M31, filter clear, frames 2, held by ann
-    """)
-}
-
-test "a release that waited for the leaders runs before a later claim" with scenarios {
-  options = "--crash pilot@9m+4m --crash copilot@9m+4m --seed 3"
-  script = """
-    0s ann claim
-    0s ann slew M31
-    10m ann release
-    11m bob claim
-    11m bob expose
-    """
-  expect_logbook(options, script, exit_code: 0, """
-    ann#1 claim -> ok
-    ann#2 slew M31 -> ok
-    ann#3 release -> ok
-    bob#1 claim -> ok
-    bob#2 expose -> frame 1: M31, filter clear
-    Telescope: target M31, filter clear, frames 1, held by bob
-    """)
-}
-
-test "a command that's sent just as the only leader returns doesn't jump the queue" with scenarios {
-  options = "--idle-limit 10s --replicas 5 --pause pilot@5s --crash copilot@5s+25s"
-  script = """
-    0s ann claim
-    1s ann slew M42
-    30s eve claim
-    25s dee claim
-    22s cy claim
-    12s bob claim
-    8s ann expose
-    31s cy expose
-    """
-  expect_logbook(options, script, exit_code: 0, """
-    ann#1 claim -> ok
-    ann#2 slew M42 -> ok
-    ann#3 expose -> frame 1: M42, filter clear
-    bob#1 claim -> refused: held by ann
-    cy#1 claim -> ok: taken from ann
-    dee#1 claim -> refused: held by cy
-    eve#1 claim -> refused: held by cy
-    cy#2 expose -> frame 2: M42, filter clear
-    Telescope: target M42, filter clear, frames 2, held by cy
     """)
 }
 

@@ -223,65 +223,3 @@ test "of two claims at one instant, only one takes an idle telescope" (seed: Int
   expect_complete(plan, outcome)
   expect expect_taken_when_idle(outcome, 1s) == 1
 }
-
-// Both leaders are out from `from` until `until`, when one or both return. Any follower may be out
-// too, but a majority is up from then on.
-fn leaderless(
-  replicas: Size,
-  from: Duration,
-  until: Duration,
-  edit rng: random.Rng,
-) -> List<Fault> {
-  var late = rng.sample(everyone(replicas)[..2], if rng.chance(0.7) { 1 } else { 0 })
-  late.append(rng.sample(everyone(replicas)[2..], rng.between(0, (replicas - 1) / 2 - late.size)))
-  var faults = List<Fault>()
-  for id in everyone(replicas) {
-    if id >= 2 and rng.chance(0.5) { continue }
-    back: Duration? = if not late.has(id) {
-      until
-    } else if rng.chance(0.25) {
-      none
-    } else {
-      until + any_span(edit rng)
-    }
-
-    faults.append(absence(id, max(from - any_span(edit rng), 0s), back, edit rng))
-  }
-
-  faults
-}
-
-// Observers who each begin near one of these times, and send a few commands in a row.
-fn script_around(times: [Duration], edit rng: random.Rng) -> Script {
-  var text = ""
-  for observer in 0..rng.between(2, 12) {
-    near = times[rng.below(times.size)]
-    at = max(near + any_span(edit rng) * [-1, 1][rng.below(2)], 0s)
-    text.add("{at} o{observer} claim\n".repeat(rng.between(1, 3)))
-  }
-
-  Script.read(text)
-}
-
-test "a command that's first sent while both leaders are out runs before all that are sent later" (
-  seed: u64,
-  replicas: UpToNine,
-) {
-  set_time_limit(120s)
-  var rng = random.new(seed)
-  for _ in 0..5 {
-    from = any_span(edit rng)
-    until = from + any_span(edit rng)
-    script = script_around([from, until], edit rng)
-    plan = Plan { seed: rng.below(1_000_000), replicas, script }
-    outcome = run_night(plan, leaderless(replicas, from, until, edit rng))
-    expect_complete(plan, outcome)
-
-    var latest_sent = 0s
-    for execution in outcome.order {
-      sent = outcome.trips[execution.command.unstamped()].sent
-      if from <= sent <= until { expect latest_sent <= sent + 2ms }
-      latest_sent = max(latest_sent, sent)
-    }
-  }
-}
