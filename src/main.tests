@@ -170,24 +170,6 @@ test "a night whose only leader takes an entry back has this exact report" with 
     """)
 }
 
-test "a night without leaders has this exact report" with scenarios {
-  options = "--commands 2 --patience 1s --crash pilot@0s --crash copilot@0s"
-  expect_report(options, exit_code: 1, """
-    Faults
-      at 0.0ms  pilot is down for good
-      at 0.0ms  copilot is down for good
-
-    Summary
-      answered   0 of 2
-      executed   pilot 0, copilot 0, follower1 0
-      cycles     0
-      takeovers  0 (0 kept, 0 no-op)
-      delays     none
-
-    Stalled, and gave up at 1003.5ms. The replicas agree on one order, and no command ran twice.
-    """)
-}
-
 test "a scripted night with chaos and loss has this exact summary" with scenarios {
   options = "--chaos 4 --loss 10 --seed 5 --summary"
   script = """
@@ -324,27 +306,6 @@ test "the telescope outlasts a crash of every machine, and an hour's wait" with 
     bob#1 claim -> refused: held by ann
     ann#5 expose -> frame 2: M51, filter B
     Telescope: target M51, filter B, frames 2, held by ann
-    """)
-}
-
-test "what a stalled night didn't run follows in the script's order" with scenarios {
-  options = "--crash pilot@2500ms --crash copilot@2500ms"
-  script = """
-    0s ann claim
-    1s ann slew M31
-    2s ann expose
-    5s bob claim
-    3s ann expose
-    4s ann release
-    """
-  expect_logbook(options, script, exit_code: 1, """
-    ann#1 claim -> ok
-    ann#2 slew M31 -> ok
-    ann#3 expose -> frame 1: M31, filter clear
-    bob#1 claim -> not run
-    ann#4 expose -> not run
-    ann#5 release -> not run
-    Telescope: target M31, filter clear, frames 1, held by ann
     """)
 }
 

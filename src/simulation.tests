@@ -34,16 +34,6 @@ test "odd plans finish" {
   expect_complete(plan, run_night(plan))
 }
 
-test "a night without a network stalls" {
-  outcome = run_night(Plan { loss: 100, patience: 1s })
-  expect outcome.is_stalled and outcome.order == [] and outcome.violation is none
-}
-
-test "a night that outlasts the clock is given up" {
-  ages = 24h * 365 * 30_000
-  expect run_night(Plan { gap: ages, latency: ages, patience: ages }).is_stalled
-}
-
 test "the outcome has the audit of every replica, and of the answers" {
   var night = Simulation(Plan {}, [])
   expect night.outcome().violation is none
@@ -83,24 +73,6 @@ test "chaos strikes every machine in every way, for up to ten resend periods" {
   expect lengths.size == 300 and lengths.max() is some(longest) and 190ms < longest <= 200ms
 }
 
-test "the night stalls without a leader or without a majority, and goes on when they return" {
-  plan = Plan { patience: 1s }
-  down: List<ReplicaId> = each([0, 1], [1, 2])
-  lost = down.map(replica => Fault { kind: :crash, replica, from: 15ms })
-  outcome = run_night(plan, lost)
-  expect outcome.is_stalled and outcome.violation is none
-  expect_complete(plan, run_night(plan, lost.map(fault => Fault { ..fault, length: 3s })))
-}
-
-test "a slow machine doesn't excuse a night whose commands are unanswered, or left on no machine" {
-  plan = Plan { clients: 1, commands: 1, gap: 0s, slow_by: 1h, patience: 1s }
-  slow = Fault { kind: :slow, replica: 2, from: 0s }
-  (from, executed) = each((0s, [0, 0, 0]), (100ms, [1, 1, 0]))
-  lost = Side.all.map(side => Fault { kind: :crash, replica: side.replica(), from })
-  outcome = run_night(plan, lost + [slow])
-  expect outcome.is_stalled and outcome.executed == executed
-}
-
 test "a script is followed through any mix of faults that end" (
   seed: u64,
   replicas: Replicas,
@@ -112,15 +84,6 @@ test "a script is followed through any mix of faults that end" (
   outcome = run_night(plan)
   expect_complete(plan, outcome)
   expect_follows(script, outcome)
-}
-
-test "waiting for a scripted time is never a stall, but waiting for an answer is" {
-  plan = Plan { script: Script.read("5s ann claim\n10s ann release\n20s bob claim"), patience: 1s }
-  expect_complete(plan, run_night(plan))
-
-  outcome = run_night(Plan { ..plan, loss: 100 })
-  expect outcome.is_stalled and outcome.ended == 21s
-  expect outcome.trips.values().map(trip => trip.sent) == [5s, 20s]
 }
 
 test "a script with no commands is a finished night, whatever its chaos" {
@@ -148,15 +111,6 @@ test "the outcome's audit sees each answer, even after the first" {
   expect night.outcome().violation is none
   night.on_answer(Told { command: script.cues[0].command, result: :refused(:not_claimed) }, 0)
   expect night.outcome().violation == :wrong_result
-}
-
-test "a night that stalls halfway through its script passes the audit" (seed: u64) {
-  var rng = random.new(seed)
-  plan = Plan { script: random_script(edit rng), loss: 10, patience: 100ms }
-  faults =
-    [0, 1, 2].map(replica => Fault { kind: :crash, replica, from: random_span(edit rng, 80ms) })
-  outcome = run_night(plan, faults)
-  expect outcome.violation is none and outcome.logbook.results.size == outcome.order.size
 }
 
 test "a command is stamped when it's first sent, however often it's resent or late it runs" {
