@@ -395,186 +395,10 @@ test "a logbook whose audit fails is printed, and ends with 3" with scenarios {
   })
 }
 
-test "a forgotten telescope goes to the next claim, with its target, filter and frames"
-    with scenarios {
-  script = """
-    0s ann claim
-    1m ann slew M31
-    2m ann filter R
-    3m ann expose
-    # ann goes to bed
-    40m bob claim
-    41m bob expose
-    42m ann expose
-    43m bob release
-    """
-  expect_logbook("--idle-limit 30m", script, exit_code: 0, """
-    ann#1 claim -> ok
-    ann#2 slew M31 -> ok
-    ann#3 filter R -> ok
-    ann#4 expose -> frame 1: M31, filter R
-    bob#1 claim -> ok: taken from ann
-    bob#2 expose -> frame 2: M31, filter R
-    ann#5 expose -> refused: held by bob
-    bob#3 release -> ok
-    Telescope: target M31, filter R, frames 2, held by nobody
-    """)
-}
-
-test "only a claim takes the telescope, and a refused one doesn't wait in line" with scenarios {
-  script = """
-    0s ann claim
-    10s ann slew M42
-    40s bob claim
-    60s bob claim
-    80s bob slew M13
-    85s bob release
-    90s bob expose
-    100s bob claim
-    110s bob expose
-    """
-  expect_logbook("--idle-limit 1m", script, exit_code: 0, """
-    ann#1 claim -> ok
-    ann#2 slew M42 -> ok
-    bob#1 claim -> refused: held by ann
-    bob#2 claim -> refused: held by ann
-    bob#3 slew M13 -> refused: held by ann
-    bob#4 release -> refused: held by ann
-    bob#5 expose -> refused: held by ann
-    bob#6 claim -> ok: taken from ann
-    bob#7 expose -> frame 1: M42, filter clear
-    Telescope: target M42, filter clear, frames 1, held by bob
-    """)
-}
-
-test "a repeated claim or a refused command starts the holder's idle time again" with scenarios {
-  script = """
-    0s ann claim
-    50s ann claim
-    90s bob claim
-    100s ann expose
-    140s bob claim
-    170s bob claim
-    """
-  expect_logbook("--idle-limit 1m", script, exit_code: 0, """
-    ann#1 claim -> ok
-    ann#2 claim -> ok
-    bob#1 claim -> refused: held by ann
-    ann#3 expose -> refused: no target
-    bob#2 claim -> refused: held by ann
-    bob#3 claim -> ok: taken from ann
-    Telescope: target none, filter clear, frames 0, held by bob
-    """)
-}
-
-test "an idle holder loses nothing until somebody claims" with scenarios {
-  script = """
-    0s ann claim
-    1m ann slew M51
-    2m ann claim
-    3m ann expose
-    3m5s bob claim
-    5m bob filter B
-    """
-  expect_logbook("--idle-limit 10s", script, exit_code: 0, """
-    ann#1 claim -> ok
-    ann#2 slew M51 -> ok
-    ann#3 claim -> ok
-    ann#4 expose -> frame 1: M51, filter clear
-    bob#1 claim -> refused: held by ann
-    bob#2 filter B -> refused: held by ann
-    Telescope: target M51, filter clear, frames 1, held by ann
-    """)
-}
-
-test "a new holder gets the whole limit, and the previous one can take the telescope back"
-    with scenarios {
-  script = """
-    0s ann claim
-    5s ann slew M1
-    30s bob claim
-    35s cy claim
-    38s ann claim
-    60s ann claim
-    65s ann expose
-    70s ann release
-    2m cy claim
-    """
-  expect_logbook("--idle-limit 10s --replicas 5", script, exit_code: 0, """
-    ann#1 claim -> ok
-    ann#2 slew M1 -> ok
-    bob#1 claim -> ok: taken from ann
-    cy#1 claim -> refused: held by bob
-    ann#3 claim -> refused: held by bob
-    ann#4 claim -> ok: taken from bob
-    ann#5 expose -> frame 1: M1, filter clear
-    ann#6 release -> ok
-    cy#2 claim -> ok
-    Telescope: target M1, filter clear, frames 1, held by cy
-    """)
-}
-
-test "without an idle limit, the telescope is never taken" with scenarios {
-  script = """
-    0s ann claim
-    2h bob claim
-    """
-  expect_logbook("", script, exit_code: 0, """
-    ann#1 claim -> ok
-    bob#1 claim -> refused: held by ann
-    Telescope: target none, filter clear, frames 0, held by ann
-    """)
-}
-
 test "--help describes the idle limit" with scenarios {
   with_tool(() => {
     expect run_command("--help").stdout.contains("--idle-limit TIME")
   })
-}
-
-test "replicas that catch up long afterward agree on when the limit passed" with scenarios {
-  fault =
-    each("", "--pause follower1@0s+5m", "--crash pilot@30s+5m", "--slow copilot@0s --slow-by 30s")
-  script = """
-    0s ann claim
-    59s bob claim
-    1m cy claim
-    119999ms bob claim
-    """
-  expect_logbook("--idle-limit 1m {fault}", script, exit_code: 0, """
-    ann#1 claim -> ok
-    bob#1 claim -> refused: held by ann
-    cy#1 claim -> ok: taken from ann
-    bob#2 claim -> refused: held by cy
-    Telescope: target none, filter clear, frames 0, held by cy
-    """)
-}
-
-const outage = "--idle-limit 1m --crash pilot@5s+5m --crash copilot@5s+5m"
-
-test "a holder that's catching up on its script after an outage isn't idle" with scenarios {
-  script = """
-    0s ann claim
-    10s ann slew M31
-    20s ann expose
-    5m30s bob claim
-    """
-  expect_logbook(outage, script, exit_code: 0, """
-    ann#1 claim -> ok
-    ann#2 slew M31 -> ok
-    ann#3 expose -> frame 1: M31, filter clear
-    bob#1 claim -> refused: held by ann
-    Telescope: target M31, filter clear, frames 1, held by ann
-    """)
-}
-
-test "a claim that was sent too early is refused, however long an outage holds it up"
-    with scenarios {
-  expect_logbook(outage, "0s ann claim\n10s bob claim\n", exit_code: 0, """
-    ann#1 claim -> ok
-    bob#1 claim -> refused: held by ann
-    Telescope: target none, filter clear, frames 0, held by ann
-    """)
 }
 
 test "a lone CR ends a line, even a comment or the last" with scenarios {

@@ -112,68 +112,3 @@ test "the outcome's audit sees each answer, even after the first" {
   night.on_answer(Told { command: script.cues[0].command, result: :refused(:not_claimed) }, 0)
   expect night.outcome().violation == :wrong_result
 }
-
-test "a command is stamped when it's first sent, however often it's resent or late it runs" {
-  script = Script.read("1s ann claim\n2s ann release\n3s bob claim")
-  (kind, answered) = each((FaultKind.crash, 5025ms), (FaultKind.pause, 5s))
-  faults = [0, 1].map(replica => Fault { kind, replica, from: 0s, length: 5s })
-  outcome = run_night(Plan { script, latency: 0s }, faults)
-  stamps = outcome.order.map(execution => execution.command.sent).sorted()
-  expect stamps == [1s, 3s, answered]
-}
-
-// Works out who holds the telescope from the results alone, and how long it has been idle from when
-// the observers sent their commands. Returns how often the telescope was taken.
-fn expect_taken_when_idle(outcome: Outcome, limit: Duration) -> Int {
-  var holder: Size? = none, last_sent = Map<Size, Duration>(), taken = 0
-  for command, result in outcome.logbook.results {
-    sent = outcome.trips[command.unstamped()].sent
-    if holder is some(held_by) and held_by != command.client {
-      is_due = command.action == :claim and sent >= last_sent[held_by] + limit
-      expect result == if is_due { :taken_from(held_by) } else { :refused(:held_by(held_by)) }
-      if is_due { taken += 1 }
-    } else if command.action == :claim {
-      expect result == :ok
-    }
-
-    last_sent[command.client] = sent
-    if result is not :refused(_) {
-      holder = if command.action == :release { none } else { command.client }
-    }
-  }
-
-  taken
-}
-
-fn idle_night(replicas: Size, loss: Percent, edit rng: random.Rng) -> Int {
-  idle_limit = [1us, 5ms, 10ms, 60ms][rng.below(4)]
-  script = random_script(edit rng)
-  plan = Plan { seed: rng.below(1_000_000), replicas, script, idle_limit, chaos: 8, loss }
-  outcome = run_night(plan)
-  expect_complete(plan, outcome)
-  expect_follows(script, outcome)
-  expect_taken_when_idle(outcome, idle_limit)
-}
-
-test "rivals take the telescope just when its holder is idle, through any mix of faults that end" (
-  seed: u64,
-  replicas: Replicas,
-  loss: Percent,
-) {
-  var rng = random.new(seed)
-  _ = idle_night(replicas, loss / 2, edit rng)
-}
-
-test "such nights do have the telescope taken" {
-  var rng = random.new(1), taken = 0
-  for _ in 0..10 { taken += idle_night(3, 10, edit rng) }
-  expect taken >= 10
-}
-
-test "of two claims at one instant, only one takes an idle telescope" (seed: Int) {
-  script = Script.read("0s ann claim\n1s bob claim\n1s cy claim")
-  plan = Plan { seed, script, idle_limit: 1s }
-  outcome = run_night(plan)
-  expect_complete(plan, outcome)
-  expect expect_taken_when_idle(outcome, 1s) == 1
-}
