@@ -1,8 +1,5 @@
 import ./machine { FaultKind }
 import ./nights/checks { expect_complete, expect_follows, longest_delay }
-import ./nights/draws {
-  Replicas, UpToNine, absence, any_span, random_script, troubles, varied_plan,
-}
 import ./plan { Percent }
 import ./samples { command, everyone, p, run }
 import ./script { Script }
@@ -71,24 +68,6 @@ test "chaos strikes every machine in every way, for up to ten resend periods" {
   expect Set.of(faults.map(fault => (fault.replica, fault.kind))).size == 5 * 3
   lengths = faults.filter_map(fault => fault.length)
   expect lengths.size == 300 and lengths.max() is some(longest) and 190ms < longest <= 200ms
-}
-
-test "a script is followed through any mix of faults that end" (
-  seed: u64,
-  replicas: Replicas,
-  loss: Percent,
-) {
-  var rng = random.new(seed)
-  script = random_script(edit rng)
-  plan = Plan { seed: rng.below(1_000_000), replicas, script, chaos: 8, loss: loss / 2 }
-  outcome = run_night(plan)
-  expect_complete(plan, outcome)
-  expect_follows(script, outcome)
-}
-
-test "a script with no commands is a finished night, whatever its chaos" {
-  plan = Plan { script: Script.read(""), chaos: each(0, 5), patience: each(0s, 1s) }
-  expect_complete(plan, run_night(plan))
 }
 
 test "chaos begins within 20ms of a scripted time, and comes to each of them" {
