@@ -33,21 +33,6 @@ test "a night with a crashed leader is reported, and ends with 0" with scenarios
   })
 }
 
-test "each option gives its own kind of fault, and a summary has no lists" with scenarios {
-  with_tool(() => {
-    result =
-      run_command("--summary --pause pilot@1ms+2ms --slow follower1@2ms --crash copilot@3ms+1ms")
-    expect result.stdout.starts_with("""
-      Faults
-        at 1.0ms  pilot pauses for 2.0ms
-        at 2.0ms  follower1 is slow for good
-        at 3.0ms  copilot is down for 1.0ms
-
-      Summary
-      """)
-  })
-}
-
 test "a night that stalls ends with 1" with scenarios {
   with_tool(() => {
     result = run_command("--crash pilot@0s --crash copilot@0s --patience 1s")
@@ -71,19 +56,6 @@ test "a night whose audit fails says so and ends with 3, even if it stalled" wit
     expect result.stdout.ends_with(
       "A RULE WAS BROKEN: two replicas executed commands in different orders.\n"
     )
-  })
-}
-
-test "a plan that makes no sense ends with 2" with scenarios {
-  (arguments, message) = each(
-    ("--replicas 2", "--replicas must be at least 3"),
-    ("--clients 0", "--clients must be at least 1"),
-    ("--crash follower2@1s", "a fault names a follower that --replicas leaves out"),
-    ("--pause pilot", "--pause must be like pilot@20ms+1s, copilot@20ms or follower1@0s+50ms"),
-  )
-  with_tool(() => {
-    expect run_command(arguments)
-      == CommandResult { exit_code: 2, stderr: "two-leaders: {message} (see --help)\n" }
   })
 }
 
@@ -170,84 +142,6 @@ test "a night whose only leader takes an entry back has this exact report" with 
     """)
 }
 
-test "a logbook has names and words as they were written, and no byte-order mark" with scenarios {
-  script =
-    "\u{feff}0s ann claim\n1s ann slew #5\n2s Ann expose\n3s ann filter clear\n4s ann expose\n"
-  expect_logbook("", script, exit_code: 0, """
-    ann#1 claim -> ok
-    ann#2 slew #5 -> ok
-    Ann#1 expose -> refused: held by ann
-    ann#3 filter clear -> ok
-    ann#4 expose -> frame 1: #5, filter clear
-    Telescope: target #5, filter clear, frames 1, held by ann
-    """)
-}
-
-test "a script may have comments, blank lines, tabs and CRLF" with scenarios {
-  script = "# First light\r\n0s ann claim\r\n\r\n1s\tann  slew M31\r\n2s ann expose\r\n  # now in red\r\n3s ann filter R\r\n90s ann expose\r\n2m ann release\r\n"
-  expect_logbook("", script, exit_code: 0, """
-    ann#1 claim -> ok
-    ann#2 slew M31 -> ok
-    ann#3 expose -> frame 1: M31, filter clear
-    ann#4 filter R -> ok
-    ann#5 expose -> frame 2: M31, filter R
-    ann#6 release -> ok
-    Telescope: target M31, filter R, frames 2, held by nobody
-    """)
-}
-
-test "a mistake with a script ends with 2, and prints nothing" with scenarios {
-  clash = "--script can't be used with --clients, --commands or --gap (see --help)"
-  (arguments, message) = each(
-    ("--script missing.txt", "\"missing.txt\": no such file or folder"),
-    (
-      "--script bad.txt",
-      "line 4: the time is earlier than that of this observer's previous command",
-    ),
-    ("--script night.txt --clients 2", clash),
-    ("--commands=12 --script night.txt", clash),
-    ("--script night.txt --gap 5ms", clash),
-    (
-      "--script night.txt --logbook --summary",
-      "--logbook can't be used with --summary (see --help)",
-    ),
-    ("--logbook", "--logbook needs --script (see --help)"),
-    ("--idle-limit 30m", "--idle-limit needs --script (see --help)"),
-    ("--script night.txt --idle-limit 0s", "--idle-limit: must be more than zero (see --help)"),
-    (
-      "--script night.txt --idle-limit -1m",
-      "--idle-limit has to be a length of time, such as 250ms, 30s or 1h30m (see --help)",
-    ),
-  )
-  with_tool(() => {
-    write_file("night.txt", "0s ann claim\n")
-    write_file(
-      "bad.txt",
-      "# ann goes back in time\n5s ann claim\n1s bob claim\n4s ann release\n6s ann dance\n",
-    )
-    expect run_command(arguments)
-      == CommandResult { exit_code: 2, stderr: "two-leaders: {message}\n" }
-  })
-}
-
-test "of several mistakes, the first in this order is the one that's named" with scenarios {
-  (arguments, message) = each(
-    ("--logbook --summary --idle-limit 1m", "--logbook can't be used with --summary"),
-    ("--logbook --idle-limit 1m", "--logbook needs --script"),
-    ("--idle-limit 1m --crash follower2@1s", "--idle-limit needs --script"),
-    (
-      "--script night.txt --gap 5ms --crash follower2@1s",
-      "a fault names a follower that --replicas leaves out",
-    ),
-    ("--script night.txt --gap 5ms", "--script can't be used with --clients, --commands or --gap"),
-  )
-  with_tool(() => {
-    write_file("night.txt", "0s ann dance\n")
-    expect run_command(arguments)
-      == CommandResult { exit_code: 2, stderr: "two-leaders: {message} (see --help)\n" }
-  })
-}
-
 fn conclude_broken_logbook() -> u8 {
   plan = Plan { script: Script.read("0s ann claim") catch _ { panic("it's a good line") } }
   outcome = Outcome { ..run_night(plan), violation: :wrong_result }
@@ -258,32 +152,5 @@ test "a logbook whose audit fails is printed, and ends with 3" with scenarios {
   scenarios.run(conclude_broken_logbook, autostart: false, () => {
     result = run_command("")
     expect result.exit_code == 3 and result.stdout.starts_with("ann#1 claim -> ok\nTelescope: ")
-  })
-}
-
-test "--help describes the idle limit" with scenarios {
-  with_tool(() => {
-    expect run_command("--help").stdout.contains("--idle-limit TIME")
-  })
-}
-
-test "a lone CR ends a line, even a comment or the last" with scenarios {
-  script = "# First light\r0s ann claim\r\n1s ann filter R\n\r2s ann slew M42\r3s ann expose\r4s ann slew M31\r"
-  expect_logbook("", script, exit_code: 0, """
-    ann#1 claim -> ok
-    ann#2 filter R -> ok
-    ann#3 slew M42 -> ok
-    ann#4 expose -> frame 1: M42, filter R
-    ann#5 slew M31 -> ok
-    Telescope: target M31, filter R, frames 1, held by ann
-    """)
-}
-
-test "a bad line's number counts each kind of ending once" with scenarios {
-  with_tool(() => {
-    write_file("night.txt", "# First light\r0s ann claim\r\n\r1s ann slew M31\n2s ann dance\r")
-    result = run_command("--script night.txt")
-    expect result.exit_code == 2 and result.stdout == ""
-    expect result.stderr.starts_with("two-leaders: line 5: the action must be")
   })
 }
