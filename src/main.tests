@@ -1,3 +1,4 @@
+// The exit codes and whole reports, and the helpers with which other tests run the program.
 import server/scenarios { CommandResult, run_command, write_file }
 import ./script { Script }
 
@@ -21,6 +22,21 @@ pub fn expect_logbook(options: Str, script: Str, exit_code: u8, lines: Str) {
   expect_script_report("--logbook {options}", script, exit_code, lines)
 }
 
+// No options lead to a broken rule, so these two stand in for main and plant one.
+fn conclude_broken_night() -> u8 {
+  plan = Plan { loss: if Env.args().is_empty() { 0 } else { 100 }, patience: 1s }
+  outcome = Outcome { ..run_night(plan), violation: :orders_differ }
+  conclude(plan, outcome, :summary) catch e { panic("{e}") }
+}
+
+fn conclude_broken_logbook() -> u8 {
+  plan = Plan { script: Script.read("0s ann claim") catch _ { panic("it's a good line") } }
+  outcome = Outcome { ..run_night(plan), violation: :wrong_result }
+  conclude(plan, outcome, :logbook) catch e { panic("{e}") }
+}
+
+// Exit codes
+
 test "a night with a crashed leader is reported, and ends with 0" with scenarios {
   with_tool(() => {
     result = run_command("--crash copilot@12ms --clients 4 --gap 1ms")
@@ -41,13 +57,6 @@ test "a night that stalls ends with 1" with scenarios {
   })
 }
 
-// No options lead to a broken rule, so this stands in for main and plants one.
-fn conclude_broken_night() -> u8 {
-  plan = Plan { loss: if Env.args().is_empty() { 0 } else { 100 }, patience: 1s }
-  outcome = Outcome { ..run_night(plan), violation: :orders_differ }
-  conclude(plan, outcome, :summary) catch e { panic("{e}") }
-}
-
 test "a night whose audit fails says so and ends with 3, even if it stalled" with scenarios {
   (arguments, answered) = each(("", "12 of 12"), ("stall", "0 of 12"))
   scenarios.run(conclude_broken_night, autostart: false, () => {
@@ -58,6 +67,15 @@ test "a night whose audit fails says so and ends with 3, even if it stalled" wit
     )
   })
 }
+
+test "a logbook whose audit fails is printed, and ends with 3" with scenarios {
+  scenarios.run(conclude_broken_logbook, autostart: false, () => {
+    result = run_command("")
+    expect result.exit_code == 3 and result.stdout.starts_with("ann#1 claim -> ok\nTelescope: ")
+  })
+}
+
+// Whole reports
 
 test "a night without faults has this exact report" with scenarios {
   expect_report("--commands 6", exit_code: 0, """
@@ -140,17 +158,4 @@ test "a night whose only leader takes an entry back has this exact report" with 
 
     Finished at 84.2ms. The replicas agree on one order, and no command ran twice.
     """)
-}
-
-fn conclude_broken_logbook() -> u8 {
-  plan = Plan { script: Script.read("0s ann claim") catch _ { panic("it's a good line") } }
-  outcome = Outcome { ..run_night(plan), violation: :wrong_result }
-  conclude(plan, outcome, :logbook) catch e { panic("{e}") }
-}
-
-test "a logbook whose audit fails is printed, and ends with 3" with scenarios {
-  scenarios.run(conclude_broken_logbook, autostart: false, () => {
-    result = run_command("")
-    expect result.exit_code == 3 and result.stdout.starts_with("ann#1 claim -> ok\nTelescope: ")
-  })
 }

@@ -1,6 +1,19 @@
 import server/scenarios { CommandResult, run_command, write_file }
 import ./main { with_tool }
 
+// There's a good script in night.txt, and one with mistakes in bad.txt.
+fn expect_refused(arguments: Str, message: Str) {
+  with_tool(() => {
+    write_file("night.txt", "0s ann claim\n")
+    write_file(
+      "bad.txt",
+      "# ann goes back in time\n5s ann claim\n1s bob claim\n4s ann release\n6s ann dance\n",
+    )
+    expect run_command(arguments)
+      == CommandResult { exit_code: 2, stderr: "two-leaders: {message}\n" }
+  })
+}
+
 test "each option gives its own kind of fault, and a summary has no lists" with scenarios {
   with_tool(() => {
     result =
@@ -29,10 +42,7 @@ test "a plan that makes no sense ends with 2" with scenarios {
     ("--crash follower2@1s", "a fault names a follower that --replicas leaves out"),
     ("--pause pilot", "--pause must be like pilot@20ms+1s, copilot@20ms or follower1@0s+50ms"),
   )
-  with_tool(() => {
-    expect run_command(arguments)
-      == CommandResult { exit_code: 2, stderr: "two-leaders: {message} (see --help)\n" }
-  })
+  expect_refused(arguments, "{message} (see --help)")
 }
 
 test "a mistake with a script ends with 2, and prints nothing" with scenarios {
@@ -58,15 +68,7 @@ test "a mistake with a script ends with 2, and prints nothing" with scenarios {
       "--idle-limit has to be a length of time, such as 250ms, 30s or 1h30m (see --help)",
     ),
   )
-  with_tool(() => {
-    write_file("night.txt", "0s ann claim\n")
-    write_file(
-      "bad.txt",
-      "# ann goes back in time\n5s ann claim\n1s bob claim\n4s ann release\n6s ann dance\n",
-    )
-    expect run_command(arguments)
-      == CommandResult { exit_code: 2, stderr: "two-leaders: {message}\n" }
-  })
+  expect_refused(arguments, message)
 }
 
 test "of several mistakes, the first in this order is the one that's named" with scenarios {
@@ -75,14 +77,10 @@ test "of several mistakes, the first in this order is the one that's named" with
     ("--logbook --idle-limit 1m", "--logbook needs --script"),
     ("--idle-limit 1m --crash follower2@1s", "--idle-limit needs --script"),
     (
-      "--script night.txt --gap 5ms --crash follower2@1s",
+      "--script bad.txt --gap 5ms --crash follower2@1s",
       "a fault names a follower that --replicas leaves out",
     ),
-    ("--script night.txt --gap 5ms", "--script can't be used with --clients, --commands or --gap"),
+    ("--script bad.txt --gap 5ms", "--script can't be used with --clients, --commands or --gap"),
   )
-  with_tool(() => {
-    write_file("night.txt", "0s ann dance\n")
-    expect run_command(arguments)
-      == CommandResult { exit_code: 2, stderr: "two-leaders: {message} (see --help)\n" }
-  })
+  expect_refused(arguments, "{message} (see --help)")
 }

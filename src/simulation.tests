@@ -1,8 +1,9 @@
-import ./machine { FaultKind }
-import ./nights/checks { expect_complete, expect_follows, longest_delay }
-import ./plan { Percent }
-import ./samples { command, everyone, p, run }
+// The simulator itself. The rules that a whole night has to keep are tested in nights/.
+import ./nights/checks { expect_complete, longest_delay }
+import ./samples { command, p, run }
 import ./script { Script }
+
+// Plans
 
 test "a quiet night needs no takeovers" (seed: Int) {
   plan = Plan { seed, clients: 3, commands: 40 }
@@ -31,19 +32,9 @@ test "odd plans finish" {
   expect_complete(plan, run_night(plan))
 }
 
-test "the outcome has the audit of every replica, and of the answers" {
-  var night = Simulation(Plan {}, [])
-  expect night.outcome().violation is none
-  night.answered.push(command(1))
-  expect night.outcome().violation == :answer_lost
+// Faults
 
-  // The first and last replicas are told of commits that no leader sent.
-  night.run_replica(0, :message(1, :commit(p(2), run(1, after: 0))))
-  night.run_replica(2, :message(1, :commit(p(2), run(2, after: 0))))
-  expect night.outcome().violation == :entry_changed
-}
-
-// The bounds below would mean little if the faults had no teeth.
+// The bounds in nights/ would mean little if the faults had no teeth.
 test "a slow machine delays each message that it sends or receives" {
   (replica, delay) = each((0, 8ms), (2, 4ms))
   plan = Plan { clients: 1, commands: 1, latency: 0s, slow_by: 2ms }
@@ -60,6 +51,20 @@ test "a timer that was set before a crash does nothing after it" {
   night.agenda = Agenda.new()
   night.handle(:ring(2, crashes, :heartbeat))
   expect (night.agenda.next() is not none) == is_live
+}
+
+// The audit
+
+test "the outcome has the audit of every replica, and of the answers" {
+  var night = Simulation(Plan {}, [])
+  expect night.outcome().violation is none
+  night.answered.push(command(1))
+  expect night.outcome().violation == :answer_lost
+
+  // The first and last replicas are told of commits that no leader sent.
+  night.run_replica(0, :message(1, :commit(p(2), run(1, after: 0))))
+  night.run_replica(2, :message(1, :commit(p(2), run(2, after: 0))))
+  expect night.outcome().violation == :entry_changed
 }
 
 test "the outcome's audit sees each answer, even after the first" {
