@@ -1,14 +1,20 @@
 # Two Leaders, One Order
 
-The Copilot replication protocol, in a simulated observatory. Observers send each command to two
-leaders, the pilot and the copilot. Each leader puts it in its own log, with a dependency on the
-other log, and every replica merges the two logs into one order. A leader that's kept waiting takes
-over the entries that block it, so one slow machine doesn't stall the night.
+An observatory's telescope takes commands from several observers. To survive a failure, several
+machines, called replicas, each execute those commands, and they have to do so in the same order.
+Usually one machine leads and picks the order. But if that leader becomes slow without actually
+failing, every observer waits for it, and part of the night is lost.
+
+This program simulates a night with two leaders, as in the Copilot protocol, so that one slow
+machine doesn't hold anybody up. You choose which machines freeze, crash or slow down, and when. It
+reports the order in which the commands ran, how long each one took and what the leaders did about
+the trouble. It can also rehearse a real night from a script of telescope commands.
 
 ## Running it
 
-Build it with `stet build`, which writes tmp/main. Here the pilot freezes for half a second, and no
-command takes longer than 20ms:
+Build it with `stet build`, which writes tmp/main. In this night, three observers send nine
+commands, and the first leader, called the pilot, freezes for half a second. The second leader, the
+copilot, carries on, and no command takes longer than 20ms:
 
     $ tmp/main --clients 3 --commands 9 --gap 1ms --pause pilot@9ms+500ms
     Faults
@@ -39,9 +45,31 @@ command takes longer than 20ms:
 
     Finished at 509.0ms. The replicas agree on one order, and no command ran twice.
 
-`obs2#1` is the second observer's first command. `P5` is the fifth entry of the pilot's log, and `C5`
-of the copilot's. A delay runs from a command's first sending to its first answer. Add
-`--takeover-after 1h` to see the same night without takeovers, where the longest delay is 502.5ms.
+Add `--takeover-after 1h` to see the same night if the copilot just waits for the pilot. Then the
+longest delay is 502.5ms.
+
+### Reading the report
+
+Observers send each command to both leaders. Each leader adds it to its own log, in an entry that
+says which entries of the other log it depends on. The entry is *committed* once a majority of the
+replicas have agreed to it. Every replica merges the two logs into one order, and executes each
+command only the first time that it comes up. The replicas that don't lead are called followers.
+
+- `obs2#1` is the second observer's first command. `P5` is the fifth entry of the pilot's log, and
+  `C5` is the fifth of the copilot's.
+- A *delay* runs from a command's first sending to its first answer.
+- A *cycle* arises when entries of the two logs depend on each other, so that each would wait for the
+  other. The pilot's entry then goes first.
+- An entry commits on the *fast path* if a majority agree to it just as its leader proposed it, which
+  takes one round trip. Otherwise it gets more dependencies, and needs a second round trip.
+- In a *takeover*, a leader that has waited too long for one of the other's entries finishes that
+  entry itself. The takeover timeout, `--takeover-after`, says how long is too long.
+- A takeover keeps the entry's command if it may already have committed. Otherwise it makes the entry
+  a *no-op*, which is an entry that does nothing, and the command runs from another entry.
+
+The last line gives the result of an audit, which compares the replicas at the end of every night.
+
+### Adding faults
 
 | Fault | What it does |
 |-|-|
@@ -56,34 +84,46 @@ Faults can be repeated and can overlap. `--seed` picks another night, and `--hel
 
     tmp/main --replicas 5 --commands 10000 --clients 10 --chaos 50 --loss 5 --summary
 
-With the default latency and takeover timeout and no loss, **no command takes longer than 25ms if
-all of the night's faults strike one machine.** That holds for any number of crashes, pauses and
-slow spells on it, of any lengths. It's the takeover timeout of 10ms, and ten messages of at most
-1.5ms: one from the observer, four to commit, four to take over and one back. Faults on two machines
-can exceed it even if they don't overlap, since the first may not have caught up.
-
-**A command that's first sent while both leaders are crashed or paused runs before every command
-that's first sent after it,** whether the leaders return together, in turn or only one does. That
-holds with the default latency and takeover timeout, a majority up once a leader returns, and no
-loss, slow machine or further fault. Commands that are first sent within 2ms of each other may run
-either way. Other outages, such as of a majority, can still reorder waiting commands.
-
-Once a leader and a majority are up, with no slow machine, loss or further fault, **waiting commands
-are answered within 5 seconds, plus twice `--slow-by` if a machine was slow,** however long the
-trouble lasted. That's with the default latency and takeover timeout, and up to 9 replicas. With
-other settings the bound differs, but still doesn't grow with the length of the trouble.
+### Exit codes and sizes
 
 The program exits with 0 if the night finished, 1 if it stalled or the report couldn't be written, 2
-for a wrong option or script, 3 if the audit at its end found a broken rule and 102 if memory ran
-out. A million commands on three replicas take about 9 seconds and 1.5 GB, or 15 seconds and 2 GB from
-a script. Each simulated day takes about 5 seconds, even if it's idle.
+for a wrong option or script, 3 if the audit found a broken rule and 102 if memory ran out.
+
+A night's size has no limit. A million commands on three replicas take about 9 seconds and 1.5 GB,
+or 15 seconds and 2 GB from a script. Each simulated day takes about 5 seconds, even if it's idle.
+
+## Three promises about delays and order
+
+All three are for the default `--latency` and `--takeover-after`. They depend on timing, so they're
+tested and not proved.
+
+1. **No command takes longer than 25ms if all of the night's faults strike one machine,** and there's
+   no `--loss`. That holds for any number of crashes, pauses and slow spells on it, of any lengths.
+   The 25ms is the takeover timeout of 10ms, and ten messages of at most 1.5ms: one from the
+   observer, four to commit, four to take over and one back. Faults on two machines can exceed it
+   even if they don't overlap, since the first may not have caught up.
+
+2. **A command that's first sent while both leaders are crashed or paused runs before every command
+   that's first sent after it,** whether the leaders return together, in turn or only one does. That
+   holds if a majority is up once a leader returns, and there's no loss, slow machine or further
+   fault. Commands that are first sent within 2ms of each other may run either way. Other outages,
+   such as of a majority, can still reorder waiting commands.
+
+3. **After a recovery, waiting commands are answered within 5 seconds, plus twice `--slow-by` if a
+   machine was slow,** however long the trouble lasted. That's counted from when a leader and a
+   majority are up, with no slow machine, loss or further fault, and holds for up to 9 replicas. With
+   other settings the bound differs, but still doesn't grow with the length of the trouble.
 
 ## Rehearsing a night
 
-`--script FILE` takes the place of `--clients`, `--commands` and `--gap`. Each line is
-`TIME OBSERVER ACTION`, and blank lines and those that start with `#` are skipped. An observer's name
-is ASCII letters and digits. Observers' lines may mix, but one observer's times may not decrease.
-A line ends with LF, CRLF or a lone CR, and a script may mix them.
+The commands above are made up, and do nothing. With `--script FILE`, observers send real commands
+to a simulated telescope, and a logbook records the result of each. That option takes the place of
+`--clients`, `--commands` and `--gap`.
+
+Each line of a script is `TIME OBSERVER ACTION`, and blank lines and those that start with `#` are
+skipped. An observer's name is ASCII letters and digits. Observers' lines may mix, but one
+observer's times may not decrease. A line ends with LF, CRLF or a lone CR, and a script may mix
+them.
 
     $ cat night.txt
     # First light
@@ -111,8 +151,8 @@ A line ends with LF, CRLF or a lone CR, and a script may mix them.
 | `expose` | Takes the night's next frame, if there's a target. |
 
 A refused command changes nothing but its sender's idle time, and counts as executed and answered.
-Commands that no replica executed come last in the logbook, as `not run`. `--logbook` prints just the
-logbook. Otherwise it's a section of the report, unless you ask for `--summary`.
+Commands that no replica executed come last in the logbook, as `not run`. `--logbook` prints just
+the logbook. Otherwise it's a section of the report, unless you ask for `--summary`.
 
 A command is sent at its time, or when its observer's previous command is answered, if that's later.
 So a stall holds later commands back without adding to their delays, and the summary also gives the
@@ -141,34 +181,23 @@ holder keeps the telescope until it releases it.
     bob#3 expose -> frame 1: M31, filter clear
     Telescope: target M31, filter clear, frames 1, held by bob
 
-Each of the holder's commands starts its idle time again, even a refused one, and so does the `claim`
-that made it the holder. An idle holder loses nothing until somebody claims, and no other action takes
-the telescope. Taking it keeps its target, filter and frames.
+Each of the holder's commands starts its idle time again, even a refused one, and so does the
+`claim` that made it the holder. An idle holder loses nothing until somebody claims, and no other
+action takes the telescope. Taking it keeps its target, filter and frames.
 
 A command carries the time when it was first sent, which is the report's `sent`, so replicas agree
-however late they execute it. Idle time runs from the holder's last command before the `claim` in the
-execution order, to the `claim`. So a holder that's kept waiting by an outage can count as idle.
-
-## The code
-
-A node is a value that takes a message or a timer and returns what to send. Start at
-src/replica.stet, which uses logs.stet to vote, merge.stet to execute, and leader.stet and
-takeover.stet to lead. A merge keeps a logbook.stet, which performs each command's action by the
-rules in telescope.stet. simulation.stet and machine.stet are the network and its faults, and
-script.stet reads a script.
-
-src/safety/ has the proof for a whole cluster. rules.stet states the theorems, and any_run.stet says
-what a run is. world.stet defines when an entry is decided, and soundness.stet has the invariant.
-Each method of a leader or a replica claims to keep that invariant. origins.stet traces each command
-back to an observer.
+however late they execute it. Idle time runs from the holder's last command before the `claim` in
+the execution order, to the `claim`. So a holder that's catching up on its script isn't idle, but
+one that's kept waiting by an outage can count as idle. A `claim` that was sent too early is
+refused, even if the limit has passed by the time it runs.
 
 ## What's proved
 
-These hold for the code that the program runs, in every run of a cluster of any size. The network
-may lose, delay, repeat and reorder messages, timers may fire at any time, and any replica may
-restart any number of times.
+The compiler proves these rules. They hold for the code that the program runs, in every run of a
+cluster of any size. The network may lose, delay, repeat and reorder messages, timers may fire at
+any time, and any replica may restart any number of times.
 
-The order:
+### The order
 
 - **Every replica executes commands in the same order, and none twice.** A command only runs from an
   entry that has committed it.
@@ -183,7 +212,7 @@ The order:
 - **Only commands that an observer sent are executed,** with the actions that they were sent with.
 - A command is only answered once it has been executed, and no replica can skip it afterward.
 
-The telescope:
+### The telescope
 
 - **Replicas that have executed equally many commands have identical telescopes.** A command's
   result follows from its place in the order, whichever leader answers it and however often.
@@ -196,7 +225,7 @@ The telescope:
   busy holder the telescope. Once the limit has passed, a claim always succeeds and names the holder.
   With no limit, a holder only loses the telescope by releasing it.
 
-Each replica:
+### Each replica
 
 - It never takes back what it executed, voted, promised or committed, and its replies say what it
   has recorded.
@@ -207,7 +236,7 @@ Each replica:
   from a majority can always choose a value, unless one of its leader's own entries is unfinished.
 - After a restart, a leader can pick up each of its unfinished entries without a panic.
 
-A simulated night:
+### A simulated night
 
 - The simulator keeps the conditions that the rules above rest on. The night has one order, and each
   replica has executed all of it or its beginning.
@@ -217,10 +246,12 @@ A simulated night:
   Every answer that the audit looks at has the logbook's result.
 - If the report can be printed, the exit code is 3 exactly when the audit found a broken rule.
 
-**Where the proofs stop.** They say that nothing wrong happens, and not that anything happens:
-replicas that sent nothing would pass. So it isn't proved that a night finishes, or that an answered
-command reaches every replica. Reading the script and the options, and printing the report and the
-logbook, are only tested. Apart from the one above, panics aren't ruled out.
+### Where the proofs stop
+
+The proofs say that nothing wrong happens, and not that anything happens: replicas that sent nothing
+would pass. So it isn't proved that a night finishes, or that an answered command reaches every
+replica. Reading the script and the options, and printing the report and the logbook, are only
+tested. Apart from the one above, panics aren't ruled out.
 
 The proofs assume that:
 
@@ -232,29 +263,55 @@ The proofs assume that:
 
 ## What's only tested or checked
 
-- That every command is executed in the end, by every replica that stays up, and that one leader
-  with a majority can finish. The tests run 3 to 7 replicas under random schedules that lose, repeat
-  and reorder messages, fire timers early and restart any replica.
-- The 25ms bound. It's tested on random runs of up to 40 faults on one machine, with 3 to 25
-  replicas and up to 100 observers, fewer in the larger clusters. Fixed nights try 2,000 reboots, 51
-  replicas and 1,000 observers. Scripted nights are tested in the same way on 3 to 6 replicas, and
-  with 1,000 observers who begin at one instant.
-- That the leaders don't keep each other from finishing when several machines are slow. It's tested
-  on 3 to 6 replicas, with any of them slowed by about a second.
-- That commands which waited for both leaders keep their order. It's tested on 3 to 9 replicas, with
+The tests check these rules on the nights that they try, and nothing proves them.
+
+- Every command is executed in the end, by every replica that stays up, and one leader with a
+  majority can finish. The tests run 3 to 7 replicas under random schedules that lose, repeat and
+  reorder messages, fire timers early and restart any replica.
+- The 25ms bound is tested on random runs of up to 40 faults on one machine, with 3 to 25 replicas
+  and up to 100 observers, fewer in the larger clusters. Fixed nights try 2,000 reboots, 51 replicas
+  and 1,000 observers. Scripted nights are tested in the same way on 3 to 6 replicas, and with 1,000
+  observers who begin at one instant.
+- The leaders don't keep each other from finishing when several machines are slow. That's tested on
+  3 to 6 replicas, with any of them slowed by about a second.
+- Commands that waited for both leaders keep their order. That's tested on 3 to 9 replicas, with
   random mixes of crashes and pauses, and commands that are sent around both ends of the outage.
-- The 5-second bound after a recovery. It's tested on 3 to 9 replicas, after random troubles of up to
-  a minute. Fixed nights try outages of four hours, and a leader that has missed 60,000 commands.
-- That a command never runs before one that had been answered by the time it was sent.
-- That a script is read as it was written, that each command is sent when it should be, and that the
-  logbook's lines are in order and worded rightly. Logbooks of up to 100,000 commands are compared
-  with a plain model of the telescope, with and without an idle limit.
-- That `--idle-limit` is read rightly, and that the time a command carries is when it was first sent.
-- That the faults do what the table says, and that the audit and the report are right.
+- The 5-second bound after a recovery is tested on 3 to 9 replicas, after random troubles of up to a
+  minute. Fixed nights try outages of four hours, and a leader that has missed 60,000 commands.
+- A command never runs before one that had been answered by the time it was sent.
+- A script is read as it was written, each command is sent when it should be, and the logbook's lines
+  are in order and worded rightly. Logbooks of up to 100,000 commands are compared with a plain model
+  of the telescope, with and without an idle limit.
+- `--idle-limit` is read rightly, and the time that a command carries is when it was first sent.
+- The faults do what their table says, and the audit and the report are right.
 
 At the end of every night, the audit checks the replicas again, without relying on the proofs: that
 they agree on the order and on each committed entry, that no command ran twice or from an entry that
-hadn't committed it, that no replica ran a copilot entry before a pilot entry that it depends on, and
-that every answered command ran. It also compares each replica's telescope, and every result that an
-observer was told, with the logbook. A replica that's told of two different commits for one entry
-would stop the program with a panic, and exit code 101.
+hadn't committed it, that no replica ran a copilot entry before a pilot entry that it depends on,
+and that every answered command ran. It also compares each replica's telescope, and every result
+that an observer was told, with the logbook. A replica that's told of two different commits for one
+entry would stop the program with a panic, and exit code 101.
+
+## The code
+
+A replica is a value that takes a message or a timer and returns what to send. Start at
+src/replica.stet, which uses logs.stet to vote, merge.stet to execute and leader.stet to lead. A
+merge keeps a logbook.stet, which performs each command's action by the rules in telescope.stet.
+
+leader.stet takes in commands and restarts, and has three parts in src/leader/. round.stet brings an
+entry to a commit, watch.stet says when to take one over, and duel.stet says how long a leader waits
+once the other has outbid it. takeover.stet chooses the value that a takeover commits.
+
+main.stet runs the night that options.stet reads from the command line, as a plan.stet.
+workload.stet gives each observer its next command, which is made up or comes from script.stet.
+simulation.stet and machine.stet are the network and its faults. At the end, audit.stet checks the
+replicas and report.stet words the outcome.
+
+src/safety/ has the proof for a whole cluster. rules.stet states the theorems, and any_run.stet says
+what a run is. world.stet defines when an entry is decided, and soundness.stet has the invariant.
+Each method of a leader or a replica claims to keep that invariant. origins.stet traces each command
+back to an observer.
+
+A module's tests are beside it, in its .tests file. The tests of whole nights are in src/nights/,
+with a file for each rule, and the scripts in test/ run the largest nights through the built
+program. `stet prove` checks the proofs, and `stet test --scripts` runs all of the tests.

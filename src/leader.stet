@@ -2,6 +2,9 @@
 // All of this state is lost in a crash, so a leader records each decision in its logs before it
 // sends it.
 //
+// This file takes in commands, commits and timers. In leader/, round.stet votes and commits,
+// watch.stet says when to take an entry over, and duel.stet says how long to wait when outbid.
+//
 // The claims about `behaves` say that each method keeps the cluster safe. `world` stands for every
 // replica's logs as they were when the input arrived.
 part leader/round, leader/watch, leader/duel, safety/rounds
